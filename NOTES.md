@@ -1,0 +1,14 @@
+# Notes
+
+## Open questions about the spec
+- **Does the cool-off also bind the member who left?** The spec's reason is about newcomers, but its rule has no exception. So it does: a member who returns early gets a new index and another IPv4 address, unless an operator releases the old ones.
+- **Which digit groups?** The spec gives no layout. This is the decimal one of RFC 5963, section 3, in which network 64496 with index 1 is `2001:db8::6:4496:1`. The index is in decimal digits too, so it runs from 1 to 9999.
+- **Is the last IPv4 address usable?** The spec only reserves the first. The last is the broadcast address, so it's never assigned either.
+
+## Rules that must always hold
+1. The network number and index that I read out of an IPv6 address are exactly the ones that it was made from.
+2. Nobody else has my address while I have it, and I keep it until I leave.
+3. Nobody gets a freed address before its cool-off ends, unless an operator released that address through the marked call.
+4. Every address that I'm given is inside the LAN's prefix, and is never the prefix's first.
+5. If my exchange bans the marked call, tooling that uses it doesn't build.
+6. I'm not turned away while the LAN has addresses for me, and a refused call changes nothing.

@@ -1,0 +1,3 @@
+# peering
+
+A Stet package that assigns addresses to the members of a peering LAN.
