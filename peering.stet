@@ -5,7 +5,10 @@ pub module
 must not panic
 
 import ./interface_id
+import ./prefixes
 
 pub type NetworkNumber = interface_id.NetworkNumber
 pub type Index = interface_id.Index
 pub type Connection = interface_id.Connection
+pub type Prefixes = prefixes.Prefixes
+pub type BadPrefix = prefixes.BadPrefix
