@@ -5,6 +5,7 @@ pub module
 must not panic
 
 import ./interface_id
+import ./lan
 import ./prefixes
 
 pub type NetworkNumber = interface_id.NetworkNumber
@@ -12,3 +13,7 @@ pub type Index = interface_id.Index
 pub type Connection = interface_id.Connection
 pub type Prefixes = prefixes.Prefixes
 pub type BadPrefix = prefixes.BadPrefix
+pub type Lan = lan.Lan
+pub type Assignment = lan.Assignment
+pub type Status = lan.Status
+pub type Refusal = lan.Refusal
