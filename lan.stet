@@ -1,14 +1,27 @@
-// The record of who has which address on one LAN.
+// The record of who has which address on one LAN, and which addresses are held back.
 
 import addr { Addr }
-import ./interface_id { Connection, NetworkNumber, max_index }
+import ./interface_id { Connection, Index, NetworkNumber, max_index }
 import ./prefixes { Prefixes }
 
 // The two addresses of one connection.
 pub data Assignment { connection: Connection, ipv4: Addr, ipv6: Addr }
 
-// `assigned` has each assignment twice, once under each of its addresses.
-pub type Lan { pub readonly prefixes: Prefixes, assigned: Map<Addr, Assignment> }
+// An address that a connection has given up.
+pub data Hold { address: Addr, connection: Connection, freed_at: Moment }
+
+pub type Lan {
+  pub readonly prefixes: Prefixes,
+  pub readonly cool_off: Duration,
+
+  // Each assignment is here twice, once under each of its addresses.
+  assigned: Map<Addr, Assignment>,
+
+  // A hold stays here after it ends, until its address is assigned again. If ended holds were swept
+  // out, one call with a clock that's far ahead would erase them all.
+  freed: Map<Addr, Hold>,
+}
+  claim @cool_off >= 0s
   claim every address, assignment in @assigned {
     (address == assignment.ipv4 or address == assignment.ipv6)
       and @assigned.get(assignment.ipv4) == assignment
@@ -16,6 +29,7 @@ pub type Lan { pub readonly prefixes: Prefixes, assigned: Map<Addr, Assignment> 
   }
 
   claim every _, assignment in @assigned { fits(@prefixes, assignment) }
+  claim every address, hold in @freed { hold.address == address and not @assigned.has(address) }
 
 spec fn fits(prefixes: Prefixes, assignment: Assignment) -> Bool {
   prefixes.is_ipv4_host(assignment.ipv4)
@@ -23,10 +37,17 @@ spec fn fits(prefixes: Prefixes, assignment: Assignment) -> Bool {
 }
 
 // An `unassignable` address is outside the prefixes, is reserved, or spells no connection.
-pub type Status = free | assigned(Assignment) | unassignable
+pub type Status = free | assigned(Assignment) | held(Hold) | unassignable
 
 // Why a call changed nothing.
-pub type Refusal = no_ipv4_left | no_index_left(NetworkNumber) | unassignable(Addr) | in_use(Addr)
+pub type Refusal =
+  | no_ipv4_left
+  | no_index_left(NetworkNumber)
+  | unassignable(Addr)
+  | in_use(Addr)
+  | held(address: Addr, until: Moment)
+  | not_a_member(NetworkNumber)
+  | not_connected(Connection)
 
 Refusal is Shown {
   fn text(self) -> Text {
@@ -35,22 +56,48 @@ Refusal is Shown {
       :no_index_left(number) => "no IPv6 address is free for AS{number}"
       :unassignable(address) => "{address} isn't one of this LAN's IPv4 addresses for members"
       :in_use(address) => "{address} is already assigned"
+      :held(address, until) => "{address} is held until {until}"
+      :not_a_member(number) => "AS{number} has no addresses"
+      :not_connected(connection) => "AS{connection.number} has no connection {connection.index}"
     }
   }
 }
 
-pub fn Lan.new(prefixes: Prefixes) -> Lan {
-  claim result.prefixes == prefixes
-  claim every address: Addr { result.owner(address) is none }
+pub data NegativeCoolOff {}
 
-  Lan { prefixes, assigned: Map() }
+NegativeCoolOff is Shown {
+  fn text(self) -> Text { "the cool-off can't be negative" }
+}
+
+// The cool-off can't be changed later, since shortening it would release addresses without the
+// marked call.
+pub fn Lan.new(prefixes: Prefixes, cool_off: Duration) -> Lan fails NegativeCoolOff {
+  claim fails == (cool_off < 0s)
+  claim if succeeds {
+    result.prefixes == prefixes and result.cool_off == cool_off and every address: Addr {
+      result.owner(address) is none and result.freed_at(address) is none
+    }
+  }
+
+  if cool_off < 0s { fail NegativeCoolOff {} }
+  Lan { prefixes, cool_off, assigned: Map(), freed: Map() }
 }
 
 // Returns the connection that has this IPv4 or IPv6 address now.
 pub fn Lan.owner(self, address: Addr) -> Connection? { @assigned.get(address)?.connection }
 
-pub fn Lan.status(self, address: Addr) -> Status {
+// Whether the network has at least one connection.
+pub fn Lan.is_member(self, number: NetworkNumber) -> Bool {
+  claim every address: Addr {
+    if @is_owned_by(address, number, none) { result }
+  }
+
+  @assigned.any((_, assignment) => assignment.connection.number == number)
+}
+
+pub fn Lan.status(self, address: Addr, now: Moment) -> Status {
   if @assigned.get(address) is some(assignment) { return :assigned(assignment) }
+  if @hold_on(address, now) is some(hold) { return :held(hold) }
   if @prefixes.is_ipv4_host(address) or @prefixes.decode(address) is not none { return :free }
   :unassignable
 }
@@ -60,75 +107,146 @@ pub fn Lan.assignments(self) -> List<Assignment> {
   @assigned.filter_map((address, assignment) => if address is :v4(_) { assignment } else { none })
 }
 
+// Returns the holds that haven't ended, in order of address.
+pub fn Lan.holds(self, now: Moment) -> List<Hold> {
+  var holds = @freed.filter_map((address, _) => @hold_on(address, now))
+  holds.sort_with((a, b) => a.address.is_before(b.address))
+  holds
+}
+
+// Returns the first moment at which a held address is free.
+pub fn Lan.end_of(self, hold: Hold) -> Moment { hold.freed_at + @cool_off }
+
 // Gives a member a new connection, with the lowest free IPv4 address and its lowest free index.
 // Each call adds another.
-pub fn Lan.assign(edit self, number: NetworkNumber) -> Assignment fails Refusal {
-  claim succeeds == (old self).has_room_for(number)
+pub fn Lan.assign(edit self, number: NetworkNumber, now: Moment) -> Assignment fails Refusal {
+  claim succeeds == (old self).has_room_for(number, now)
   claim if succeeds {
-    result.connection.number == number and @only_added(old self, result)
+    result.connection.number == number and @only_added(old self, result, now)
   } else {
     identical(self, old self)
   }
 
-  ipv4 = @lowest_free_ipv4() else fail :no_ipv4_left
-  connection = @lowest_free_connection(number) else fail :no_index_left(number)
-  @assign_exactly(connection, ipv4)
+  ipv4 = @lowest_free_ipv4(now) else fail :no_ipv4_left
+  connection = @lowest_free_connection(number, now) else fail :no_index_left(number)
+  @assign_exactly(connection, ipv4, now)
 }
 
 // Makes a connection with the index and the IPv4 address that the caller chooses, such as one that
 // the member already has.
-pub fn Lan.assign_exactly(edit self, connection: Connection, ipv4: Addr) -> Assignment
+pub fn Lan.assign_exactly(edit self, connection: Connection, ipv4: Addr, now: Moment) -> Assignment
     fails Refusal {
   claim succeeds
     == (@prefixes.is_ipv4_host(ipv4)
-      and (old self).is_unused(ipv4)
-      and (old self).is_unused(@prefixes.encode(connection)))
+      and (old self).is_free(ipv4, now)
+      and (old self).is_free(@prefixes.encode(connection), now))
   claim if succeeds {
-    result.connection == connection and result.ipv4 == ipv4 and @only_added(old self, result)
+    result.connection == connection and result.ipv4 == ipv4 and @only_added(old self, result, now)
   } else {
     identical(self, old self)
   }
 
   if not @prefixes.is_ipv4_host(ipv4) { fail :unassignable(ipv4) }
   ipv6 = @prefixes.encode(connection)
-  if (@obstacle(ipv4) else @obstacle(ipv6)) is some(refusal) { fail refusal }
+  if (@obstacle(ipv4, now) else @obstacle(ipv6, now)) is some(refusal) { fail refusal }
 
+  _ = @freed.swap_remove(ipv4)
+  _ = @freed.swap_remove(ipv6)
   assignment = Assignment { connection, ipv4, ipv6 }
   @assigned[ipv4] = assignment
   @assigned[ipv6] = assignment
   assignment
 }
 
-// Returns the reason that an address can't be given out, if there's one.
-fn Lan.obstacle(self, address: Addr) -> Refusal? {
-  claim (result is none) == @is_unused(address)
+// Ends all of a member's connections, starts the cool-off of their addresses, and returns them.
+pub fn Lan.leave(edit self, number: NetworkNumber, now: Moment) -> List<Assignment> fails Refusal {
+  claim succeeds == (old self).is_member(number)
+  claim if succeeds { @only_freed(old self, number, none, now) } else { identical(self, old self) }
 
-  if @assigned.has(address) { return :in_use(address) }
-  none
+  if not @is_member(number) { fail :not_a_member(number) }
+  ending = @assignments().filter(assignment => assignment.connection.number == number)
+  @free(number, none, now)
+  ending
 }
 
-fn Lan.lowest_free_ipv4(self) -> Addr? {
-  claim if result is some(ipv4) { @prefixes.is_ipv4_host(ipv4) and @is_unused(ipv4) }
-  claim if result is none { not @has_free_ipv4() }
+// Ends one connection, starts the cool-off of its addresses, and returns them.
+pub fn Lan.disconnect(edit self, connection: Connection, now: Moment) -> Assignment fails Refusal {
+  claim succeeds == ((old self).owner(@prefixes.encode(connection)) is not none)
+  claim if succeeds {
+    @only_freed(old self, connection.number, connection.index, now)
+  } else {
+    identical(self, old self)
+  }
+
+  ending = @assigned.get(@prefixes.encode(connection)) else fail :not_connected(connection)
+  @free(connection.number, connection.index, now)
+  ending
+}
+
+// Frees the member's connection with this index, or with no index, all of its connections.
+fn Lan.free(edit self, number: NetworkNumber, index: Index?, now: Moment) {
+  claim @only_freed(old self, number, index, now)
+
+  for address, assignment in @assigned {
+    invariant every other: Addr {
+      if not _rest.has(other)
+          and @assigned.get(other) is some(done)
+          and is_selected(done.connection, number, index) {
+        @freed.get(other) == Hold { address: other, connection: done.connection, freed_at: now }
+      } else {
+        @freed.get(other) == (old @freed).get(other)
+      }
+    }
+
+    if is_selected(assignment.connection, number, index) {
+      @freed[address] = Hold { address, connection: assignment.connection, freed_at: now }
+    }
+  }
+
+  @assigned.retain((_, assignment) => not is_selected(assignment.connection, number, index))
+}
+
+fn is_selected(connection: Connection, number: NetworkNumber, index: Index?) -> Bool {
+  connection.number == number and (index is none or index == connection.index)
+}
+
+// Returns the reason that an address can't be given out, if there's one.
+fn Lan.obstacle(self, address: Addr, now: Moment) -> Refusal? {
+  claim (result is none) == @is_free(address, now)
+
+  if @assigned.has(address) { return :in_use(address) }
+  hold = try @hold_on(address, now)
+  :held(address, @end_of(hold))
+}
+
+// This subtracts the times, because that's always exact, and `end_of` stops at the last Moment.
+fn Lan.hold_on(self, address: Addr, now: Moment) -> Hold? {
+  hold = try @freed.get(address)
+  if now - hold.freed_at < @cool_off { hold } else { none }
+}
+
+fn Lan.lowest_free_ipv4(self, now: Moment) -> Addr? {
+  claim if result is some(ipv4) { @prefixes.is_ipv4_host(ipv4) and @is_free(ipv4, now) }
+  claim if result is none { not @has_free_ipv4(now) }
 
   (first, last) = @prefixes.ipv4_hosts()
   for host in first..=last {
-    if @obstacle(:v4(host)) is none { return :v4(host) }
+    if @obstacle(:v4(host), now) is none { return :v4(host) }
   }
 
   none
 }
 
-fn Lan.lowest_free_connection(self, number: NetworkNumber) -> Connection? {
+fn Lan.lowest_free_connection(self, number: NetworkNumber, now: Moment) -> Connection? {
   claim if result is some(connection) {
-    connection.number == number and @is_unused(@prefixes.encode(connection))
+    connection.number == number and @is_free(@prefixes.encode(connection), now)
   }
 
-  claim if result is none { not @has_free_index(number) }
+  claim if result is none { not @has_free_index(number, now) }
 
   for index in 1..=max_index {
     connection = Connection { number, index }
-    if @obstacle(@prefixes.encode(connection)) is none { return connection }
+    if @obstacle(@prefixes.encode(connection), now) is none { return connection }
   }
 
   none
@@ -136,27 +254,73 @@ fn Lan.lowest_free_connection(self, number: NetworkNumber) -> Connection? {
 
 // The terms that the claims above use.
 
-spec fn Lan.is_unused(self, address: Addr) -> Bool { @owner(address) is none }
+// When an address was given up, unless it has been assigned or released since.
+pub spec fn Lan.freed_at(self, address: Addr) -> Moment? { @freed.get(address)?.freed_at }
 
-spec fn Lan.has_free_ipv4(self) -> Bool {
-  any host: u32 { @prefixes.is_ipv4_host(:v4(host)) and @is_unused(:v4(host)) }
-}
-
-spec fn Lan.has_free_index(self, number: NetworkNumber) -> Bool {
-  any index in 1..=max_index { @is_unused(@prefixes.encode(Connection { number, index })) }
-}
-
-spec fn Lan.has_room_for(self, number: NetworkNumber) -> Bool {
-  @has_free_ipv4() and @has_free_index(number)
-}
-
-// Both addresses were unused and now belong to the connection, and nothing else has changed.
-spec fn Lan.only_added(self, before: Lan, added: Assignment) -> Bool {
-  @prefixes == before.prefixes and fits(@prefixes, added) and every address: Addr {
-    if address == added.ipv4 or address == added.ipv6 {
-      before.is_unused(address) and @assigned.get(address) == added
+pub spec fn Lan.is_free(self, address: Addr, now: Moment) -> Bool {
+  @owner(address) is none
+    and if @freed_at(address) is some(freed_at) {
+      now.micros() >= freed_at.micros() + @cool_off.micros()
     } else {
-      @assigned.get(address) == before.assigned.get(address)
+      true
+    }
+}
+
+spec fn Lan.has_free_ipv4(self, now: Moment) -> Bool {
+  any host: u32 {
+    @prefixes.is_ipv4_host(:v4(host)) and @is_free(:v4(host), now)
+  }
+}
+
+spec fn Lan.has_free_index(self, number: NetworkNumber, now: Moment) -> Bool {
+  any index in 1..=max_index {
+    @is_free(@prefixes.encode(Connection { number, index }), now)
+  }
+}
+
+spec fn Lan.has_room_for(self, number: NetworkNumber, now: Moment) -> Bool {
+  @has_free_ipv4(now) and @has_free_index(number, now)
+}
+
+spec fn Lan.has_settings_of(self, other: Lan) -> Bool {
+  @prefixes == other.prefixes and @cool_off == other.cool_off
+}
+
+spec fn Lan.agrees_on(self, other: Lan, address: Addr) -> Bool {
+  @assigned.get(address) == other.assigned.get(address)
+    and @freed.get(address) == other.freed.get(address)
+}
+
+// Both addresses were free and now belong to the connection, and nothing else has changed.
+spec fn Lan.only_added(self, before: Lan, added: Assignment, now: Moment) -> Bool {
+  @has_settings_of(before) and fits(@prefixes, added) and every address: Addr {
+    if address == added.ipv4 or address == added.ipv6 {
+      before.is_free(address, now) and @assigned.get(address) == added
+    } else {
+      @agrees_on(before, address)
+    }
+  }
+}
+
+spec fn Lan.is_owned_by(self, address: Addr, number: NetworkNumber, index: Index?) -> Bool {
+  @owner(address) is some(owner)
+    and owner.number == number
+    and (index is none or index == owner.index)
+}
+
+// The addresses of those connections are held from now on, and nothing else has changed.
+spec fn Lan.only_freed(
+  self,
+  before: Lan,
+  number: NetworkNumber,
+  index: Index?,
+  now: Moment,
+) -> Bool {
+  @has_settings_of(before) and every address: Addr {
+    if before.is_owned_by(address, number, index) {
+      @owner(address) is none and @freed_at(address) == now
+    } else {
+      @agrees_on(before, address)
     }
   }
 }

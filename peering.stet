@@ -15,5 +15,7 @@ pub type Prefixes = prefixes.Prefixes
 pub type BadPrefix = prefixes.BadPrefix
 pub type Lan = lan.Lan
 pub type Assignment = lan.Assignment
+pub type Hold = lan.Hold
 pub type Status = lan.Status
 pub type Refusal = lan.Refusal
+pub type NegativeCoolOff = lan.NegativeCoolOff
