@@ -48,6 +48,7 @@ pub type Refusal =
   | held(address: Addr, until: Moment)
   | not_a_member(NetworkNumber)
   | not_connected(Connection)
+  | not_held(Addr)
 
 Refusal is Shown {
   fn text(self) -> Text {
@@ -59,6 +60,7 @@ Refusal is Shown {
       :held(address, until) => "{address} is held until {until}"
       :not_a_member(number) => "AS{number} has no addresses"
       :not_connected(connection) => "AS{connection.number} has no connection {connection.index}"
+      :not_held(address) => "{address} isn't being held"
     }
   }
 }
@@ -181,6 +183,19 @@ pub fn Lan.disconnect(edit self, connection: Connection, now: Moment) -> Assignm
   ending = @assigned.get(@prefixes.encode(connection)) else fail :not_connected(connection)
   @free(connection.number, connection.index, now)
   ending
+}
+
+// Ends the hold on one address, for an urgent reconnection, and returns the hold. The connection's
+// other address stays held until it's released too.
+pub restricted fn Lan.release_early(edit self, address: Addr, now: Moment) -> Hold fails Refusal {
+  weakens "The address can be reassigned before its cool-off ends, so stale routes may reach its next owner."
+
+  claim succeeds == ((old self).owner(address) is none and not (old self).is_free(address, now))
+  claim if succeeds { @only_released(old self, address) } else { identical(self, old self) }
+
+  hold = @hold_on(address, now) else fail :not_held(address)
+  _ = @freed.swap_remove(address)
+  hold
 }
 
 // Frees the member's connection with this index, or with no index, all of its connections.
@@ -323,4 +338,12 @@ spec fn Lan.only_freed(
       @agrees_on(before, address)
     }
   }
+}
+
+// The address is free at any time, and nothing else has changed.
+spec fn Lan.only_released(self, before: Lan, released: Addr) -> Bool {
+  @has_settings_of(before)
+    and @owner(released) is none
+    and @freed_at(released) is none
+    and every address: Addr { address == released or @agrees_on(before, address) }
 }

@@ -138,3 +138,34 @@ test "a cool-off may be zero, but not negative" {
   _ = lan.leave(1, start)
   expect lan.assign(1, start) == made
 }
+
+test "after an early release, a member can have its old addresses back" {
+  var lan = lan_of("192.0.2.0/24")
+  made = lan.assign(64496, start)
+  _ = lan.leave(64496, start)
+
+  now = start + 1h
+  expect lan.release_early(made.ipv4, now).connection == made.connection
+  expect lan.holds(now).map(hold => hold.address) == [made.ipv6]
+  expect lan.assign_exactly(made.connection, made.ipv4, now) fails :held(
+    made.ipv6,
+    start + cool_off,
+  )
+
+  _ = lan.release_early(made.ipv6, now)
+  expect lan.assign_exactly(made.connection, made.ipv4, now) == made
+
+  // A release isn't remembered, so the next leaving gets a whole cool-off.
+  _ = lan.leave(64496, now)
+  expect lan.status(each(made.ipv4, made.ipv6), now + cool_off - 1us) is :held(_)
+}
+
+test "only a held address can be released" {
+  var lan = lan_of("192.0.2.0/24")
+  kept = lan.assign(1, start)
+  ended = lan.assign(2, start)
+  _ = lan.leave(2, start)
+  address = each(kept.ipv4, kept.ipv6, ended.ipv4, ip("192.0.2.9"), ip("10.0.0.1"))
+  expect lan.release_early(address, start + cool_off) fails :not_held(address)
+  expect lan.assignments() == [kept]
+}
