@@ -1,0 +1,90 @@
+// The promises in README.md that span several calls, or hold for every Lan. This file is only here
+// for its proofs, and the package's users can't import it.
+
+import addr { Addr }
+import ./interface_id { Connection, NetworkNumber }
+import ./lan { Lan }
+import ./prefixes
+
+// Every call that can change a Lan.
+pub type Call =
+  | assign(NetworkNumber)
+  | assign_exactly(Connection, Addr)
+  | leave(NetworkNumber)
+  | disconnect(Connection)
+  | release_early(Addr)
+
+// The times of a list of steps needn't be in order.
+pub data Step { call: Call, now: Moment }
+
+// A refused step changes nothing, and the history goes on.
+fn perform(edit lan: Lan, step: Step) {
+  match step.call {
+    :assign(number) => _ = lan.assign(number, step.now) catch _ { return }
+    :assign_exactly(connection, ipv4) => _ = lan.assign_exactly(
+      connection, ipv4, step.now,
+    ) catch _ {
+      return
+    }
+    :leave(number) => _ = lan.leave(number, step.now) catch _ { return }
+    :disconnect(connection) => _ = lan.disconnect(connection, step.now) catch _ { return }
+    :release_early(address) => _ = lan.release_early(address, step.now) catch _ { return }
+  }
+}
+
+spec fn ends(call: Call, connection: Connection) -> Bool {
+  call == :leave(connection.number) or call == :disconnect(connection)
+}
+
+// Whatever else happens, an address stays with its connection until that ends.
+pub fn an_address_is_kept(edit lan: Lan, address: Addr, owner: Connection, steps: [Step]) {
+  proved require lan.owner(address) == owner
+  proved require every step in steps { not ends(step.call, owner) }
+  claim lan.owner(address) == owner
+
+  for step in steps {
+    invariant lan.owner(address) == owner
+
+    perform(edit lan, step)
+  }
+}
+
+// Once a connection ends, nobody gets its address during the cool-off, unless it's released.
+pub fn a_freed_address_rests(edit lan: Lan, address: Addr, ending: Step, steps: [Step]) {
+  proved require lan.owner(address) is some(owner) and ends(ending.call, owner)
+  proved require every step in steps {
+    step.now.micros() < ending.now.micros() + lan.cool_off.micros()
+      and step.call != :release_early(address)
+  }
+
+  claim lan.owner(address) is none
+
+  perform(edit lan, ending)
+  for step in steps {
+    invariant lan.cool_off == old lan.cool_off
+    invariant lan.owner(address) is none and lan.freed_at(address) == ending.now
+
+    perform(edit lan, step)
+  }
+}
+
+pub proof fn an_assigned_address_is_inside_its_prefix(lan: Lan, address: Addr) {
+  require lan.owner(address) is not none
+
+  spec prefix = if address is :v4(_) { lan.prefixes.ipv4 } else { lan.prefixes.ipv6 }
+  claim prefix.contains_exact(address) and address != prefix.first
+  claim address != lan.prefixes.ipv4.last()
+}
+
+pub proof fn an_ipv6_address_spells_its_owner(lan: Lan, address: Addr) {
+  require address is :v6(_, _), lan.owner(address) is not none
+  claim lan.prefixes.decode(address) == lan.owner(address)
+
+  if lan.owner(address) is some(owner) { prefixes.decode_undoes_encode(lan.prefixes, owner) }
+}
+
+pub proof fn assignments_share_no_address(lan: Lan) {
+  claim every a in lan.assignments() {
+    every b in lan.assignments() { a == b or (a.ipv4 != b.ipv4 and a.ipv6 != b.ipv6) }
+  }
+}
