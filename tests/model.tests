@@ -1,0 +1,169 @@
+// Compares the package with a plain model, which keeps addresses as text and calls none of its
+// code.
+
+import addr
+import peering { Connection, Lan, Prefixes }
+
+// The world is small, so that steps often meet the same member or address, and the LAN fills up.
+table Member | number: u32 | groups: Str {
+  short      | 42          | "0:0:42"
+  usual      | 64496       | "0:6:4496"
+  longest    | 4294967295  | "42:9496:7295"
+}
+
+type SmallIndex = Int where 1 <= it <= 3
+type LastByte = Int where 0 <= it <= 8
+type Hours = Int where -1 <= it <= 3
+
+const cool_off_hours = 3
+
+type Step =
+  | assign(Member)
+  | assign_exactly(Member, SmallIndex, LastByte)
+  | leave(Member)
+  | disconnect(Member, SmallIndex)
+  | release_ipv4(LastByte)
+  | release_ipv6(Member, SmallIndex)
+  | wait(Hours)
+
+// One stretch of time in which a connection had an address. None is ever removed.
+data Tenancy {
+  address: Text,
+  member: Member,
+  index: Int,
+  ended: Int? = none,
+  is_superseded: Bool = false,
+}
+
+type Model { hour: Int = 0, tenancies: List<Tenancy> = [] }
+
+fn ipv4(last_byte: Int) -> Text { "192.0.2.{last_byte}" }
+fn ipv6(member: Member, index: Int) -> Text { "2001:db8:0:0:{member.groups}:{index}" }
+
+fn Model.describe(self, address: Str) -> Text {
+  tenancy =
+    @tenancies.first_where(t => t.address == address and not t.is_superseded) else return "free"
+  who = "{tenancy.member.number} {tenancy.index}"
+  ended = tenancy.ended else return "assigned to {who}"
+  end = ended + cool_off_hours
+  if @hour < end { "held from {who} until {end}" } else { "free" }
+}
+
+fn Model.is_free(self, address: Str) -> Bool { @describe(address) == "free" }
+
+fn Model.supersede(edit self, address: Str) {
+  for edit tenancy in @tenancies {
+    if tenancy.address == address { tenancy.is_superseded = true }
+  }
+}
+
+fn Model.connect(edit self, member: Member, index: Int, last_byte: Int) -> Bool {
+  addresses = [ipv4(last_byte), ipv6(member, index)]
+  if last_byte is not 1..=6 or not addresses.all(address => @is_free(address)) { return false }
+  for address in addresses {
+    @supersede(address)
+    @tenancies.push(Tenancy { address, member, index })
+  }
+
+  true
+}
+
+fn Model.assign(edit self, member: Member) -> Bool {
+  var index = 1
+  while not @is_free(ipv6(member, index)) { index += 1 }
+  for last_byte in 1..=6 {
+    if @connect(member, index, last_byte) { return true }
+  }
+
+  false
+}
+
+fn Model.end(edit self, matches: fn(Tenancy) -> Bool) -> Bool {
+  var has_ended = false
+  for edit tenancy in @tenancies {
+    if tenancy.ended is none and matches(tenancy) {
+      tenancy.ended = @hour
+      has_ended = true
+    }
+  }
+
+  has_ended
+}
+
+fn Model.release(edit self, address: Str) -> Bool {
+  if not @describe(address).starts_with("held") { return false }
+  @supersede(address)
+  true
+}
+
+// Returns false if the step is refused.
+fn Model.perform(edit self, step: Step) -> Bool {
+  match step {
+    :assign(member) => @assign(member)
+    :assign_exactly(member, index, last_byte) => @connect(member, index, last_byte)
+    :leave(member) => @end(t => t.member == member)
+    :disconnect(member, index) => @end(t => t.member == member and t.index == index)
+    :release_ipv4(last_byte) => @release(ipv4(last_byte))
+    :release_ipv6(member, index) => @release(ipv6(member, index))
+    :wait(hours) => {
+      @hour += hours
+      true
+    }
+  }
+}
+
+fn ip(text: Str) -> addr.Addr { addr.parse(text) else panic("not an address") }
+
+fn perform(edit lan: Lan, step: Step, now: Moment) {
+  match step {
+    :assign(member) => _ = lan.assign(member.number, now)
+    :assign_exactly(member, index, last_byte) => {
+      _ = lan.assign_exactly(Connection { number: member.number, index }, ip(ipv4(last_byte)), now)
+    }
+    :leave(member) => _ = lan.leave(member.number, now)
+    :disconnect(member, index) =>
+      _ = lan.disconnect(Connection { number: member.number, index }, now)
+    :release_ipv4(last_byte) => _ = lan.release_early(ip(ipv4(last_byte)), now)
+    :release_ipv6(member, index) => _ = lan.release_early(ip(ipv6(member, index)), now)
+    :wait(_) => {}
+  }
+}
+
+fn describe(lan: Lan, address: Str, now: Moment) -> Text {
+  match lan.status(ip(address), now) {
+    :free => "free"
+    :unassignable => "unassignable"
+    :assigned(made) => "assigned to {made.connection.number} {made.connection.index}"
+    :held(hold) => {
+      end = (lan.end_of(hold) - Moment.epoch()) / 1h
+      "held from {hold.connection.number} {hold.connection.index} until {end}"
+    }
+  }
+}
+
+test "a Lan agrees with the model after every step" (steps: List<Step>) {
+  var lan = Lan.new(Prefixes.parse("192.0.2.0/29", "2001:db8::/64"), cool_off_hours * 1h)
+  var model = Model {}
+  for step in steps {
+    is_allowed = model.perform(step)
+    now = Moment.epoch() + model.hour * 1h
+    succeeded = {
+      perform(edit lan, step, now)
+      true
+    } catch _ {
+      false
+    }
+
+    expect succeeded == is_allowed
+
+    var assigned = 0, held = 0
+    for address in Set.of(model.tenancies.map(t => t.address)) {
+      expected = model.describe(address)
+      expect describe(lan, address, now) == expected
+      assigned += Int(expected.starts_with("assigned"))
+      held += Int(expected.starts_with("held"))
+    }
+
+    expect 2 * lan.assignments().size == assigned and lan.holds(now).size == held
+  }
+}
