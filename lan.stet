@@ -1,5 +1,7 @@
 // The record of who has which address on one LAN, and which addresses are held back.
 
+part saving
+
 import addr { Addr }
 import ./interface_id { Connection, Index, NetworkNumber, max_index }
 import ./prefixes { Prefixes }

@@ -2,6 +2,7 @@
 // code.
 
 import addr
+import json
 import peering { Connection, Lan, Prefixes }
 
 // The world is small, so that steps often meet the same member or address, and the LAN fills up.
@@ -25,6 +26,7 @@ type Step =
   | release_ipv4(LastByte)
   | release_ipv6(Member, SmallIndex)
   | wait(Hours)
+  | restart
 
 // One stretch of time in which a connection had an address. None is ever removed.
 data Tenancy {
@@ -109,6 +111,7 @@ fn Model.perform(edit self, step: Step) -> Bool {
       @hour += hours
       true
     }
+    :restart => true
   }
 }
 
@@ -126,6 +129,7 @@ fn perform(edit lan: Lan, step: Step, now: Moment) {
     :release_ipv4(last_byte) => _ = lan.release_early(ip(ipv4(last_byte)), now)
     :release_ipv6(member, index) => _ = lan.release_early(ip(ipv6(member, index)), now)
     :wait(_) => {}
+    :restart => lan = json.decode<Lan>(json.encode(lan))
   }
 }
 
