@@ -1,4 +1,5 @@
-// Assigns addresses to the members of a peering LAN.
+// Assigns addresses to the members of a peering LAN. An IPv6 address spells its member's network
+// number, and a freed address is held back until a cool-off ends. Start with `Lan.new`.
 
 pub module
 
