@@ -65,7 +65,7 @@ These hold for every input, and any series of calls on one Lan.
 - A freed address isn't reassigned before its cool-off ends, unless that very address was released by `release_early`.
 - Every assigned address is inside its prefix, and isn't the prefix's first address or the IPv4 broadcast address.
 - `assign` succeeds whenever an IPv4 address and one of the member's indexes are free. A refused call changes nothing.
-- The package doesn't panic.
+- The package's own code doesn't panic.
 
 ## What's only tested
 - The digit groups read as the number and the index, and the lowest free address and index are the ones chosen.

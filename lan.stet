@@ -92,9 +92,7 @@ pub fn Lan.owner(self, address: Addr) -> Connection? { @assigned.get(address)?.c
 
 // Whether the network has at least one connection.
 pub fn Lan.is_member(self, number: NetworkNumber) -> Bool {
-  claim every address: Addr {
-    if @is_owned_by(address, number, none) { result }
-  }
+  claim result == any address: Addr { @is_owned_by(address, number, none) }
 
   @assigned.any((_, assignment) => assignment.connection.number == number)
 }

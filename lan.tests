@@ -169,3 +169,13 @@ test "only a held address can be released" {
   expect lan.release_early(address, start + cool_off) fails :not_held(address)
   expect lan.assignments() == [kept]
 }
+
+test "a /20 fills, empties, and fills again after the cool-off" {
+  var lan = lan_of("10.0.0.0/20")
+  for now in [start, start + cool_off] {
+    for number in 0..4094 { _ = lan.assign(u32(number), now) }
+    expect Set.of(lan.assignments().flat_map(a => [a.ipv4, a.ipv6])).size == 2 * 4094
+    for number in 0..4094 { _ = lan.leave(u32(number), now) }
+    expect lan.assign(64496, now + cool_off - 1us) fails :no_ipv4_left
+  }
+}

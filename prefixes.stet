@@ -49,6 +49,7 @@ pub fn Prefixes.encode(self, connection: Connection) -> Addr {
   id = U128 { low: interface_id.encode(connection) }
   number = as_number(@ipv6.first).checked_add(id) else panic("the prefix leaves room for it")
   proof interface_part_fits(@ipv6, id.low)
+  prove @ipv6.first is :v6(high, low) and number.high == high and number.low == low + id.low
   :v6(number.high, number.low)
 }
 
@@ -57,7 +58,7 @@ proof fn interface_part_fits(net: Net, id: u64) {
   require addr.is_network_start(net.first, net.prefix_length), net.prefix_length <= longest_ipv6
   require id < 1 << interface_id.bits
   claim if net.first is :v6(high, low) {
-    low + id < 1 << 64 and addr.shares_prefix(net.first, net.prefix_length, :v6(high, low + id))
+    low + id < 1 << 64 and net.contains_exact(:v6(high, low + id))
   } by bits
 }
 
