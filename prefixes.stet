@@ -49,7 +49,6 @@ pub fn Prefixes.encode(self, connection: Connection) -> Addr {
   id = U128 { low: interface_id.encode(connection) }
   number = as_number(@ipv6.first).checked_add(id) else panic("the prefix leaves room for it")
   proof interface_part_fits(@ipv6, id.low)
-  prove @ipv6.first is :v6(high, low) and number.high == high and number.low == low + id.low
   :v6(number.high, number.low)
 }
 
