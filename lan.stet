@@ -33,6 +33,14 @@ pub type Lan {
   claim every _, assignment in @assigned { fits(@prefixes, assignment) }
   claim every address, hold in @freed { hold.address == address and not @assigned.has(address) }
 
+  // These bind a method that's added later too. The exceptions have claims of their own, and one
+  // that's added to them belongs in proved.stet's `Call`, which proves the rules for it.
+  claim every pub method { @has_settings_of(old self) }
+  claim every pub method except [leave, disconnect] { @keeps_owners_of(old self) }
+  claim every pub method except [assign, assign_exactly, release_early] {
+    @keeps_holds_of(old self)
+  }
+
 spec fn fits(prefixes: Prefixes, assignment: Assignment) -> Bool {
   prefixes.is_ipv4_host(assignment.ipv4)
     and assignment.ipv6 == prefixes.encode(assignment.connection)
@@ -299,6 +307,14 @@ spec fn Lan.has_room_for(self, number: NetworkNumber, now: Moment) -> Bool {
 
 spec fn Lan.has_settings_of(self, other: Lan) -> Bool {
   @prefixes == other.prefixes and @cool_off == other.cool_off
+}
+
+spec fn Lan.keeps_owners_of(self, before: Lan) -> Bool {
+  every address, assignment in before.assigned { @assigned.get(address) == assignment }
+}
+
+spec fn Lan.keeps_holds_of(self, before: Lan) -> Bool {
+  every address, hold in before.freed { @freed.get(address) == hold }
 }
 
 spec fn Lan.agrees_on(self, other: Lan, address: Addr) -> Bool {

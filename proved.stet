@@ -6,7 +6,8 @@ import ./interface_id { Connection, NetworkNumber }
 import ./lan { Lan }
 import ./prefixes
 
-// Every call that can change a Lan.
+// Every call that may end a connection or a hold. The claims on Lan make any other method keep
+// both, so it can't break the laws below.
 pub type Call =
   | assign(NetworkNumber)
   | assign_exactly(Connection, Addr)
