@@ -56,6 +56,8 @@ limits src/main.stet
   nobody may use ix/peering/lan.Lan.release_early
 ```
 
+The call is marked, so `nobody may use other opt-outs` bans it too, and so does a function's `uses` list that leaves it out.
+
 The package trusts the times that you pass and the JSON that you load, so the ban doesn't stop a tool that gives a false time or edits the saved holds.
 
 ## What's proved
@@ -71,4 +73,4 @@ These hold for every input, and any series of calls on one Lan.
 - The digit groups read as the number and the index, and the lowest free address and index are the ones chosen.
 - Which prefixes are accepted, what `status`, `holds` and `end_of` report, what `leave`, `disconnect` and `release_early` return, and that `assignments` leaves none out.
 - A saved LAN loads with the same assignments and holds, and a file that breaks the rules is refused.
-- The ban stops a build (test/ban.sh).
+- Each ban stops a build (test/ban.sh).
