@@ -1,3 +1,4 @@
+import addr { Net }
 import json
 import peering { Lan, Prefixes }
 
@@ -36,15 +37,109 @@ test "any time and any cool-off read back exactly" (cool_off: Duration, left: Mo
   expect after.holds(left - 1us) == before.holds(left - 1us)
 }
 
+test "so do the longest cool-off, and the first and last Moments" {
+  longest = Duration.from_ms(Int.max_value())
+  left = each(start - longest, start + longest)
+  before = lan_with_holds(longest, left)
+  after = json.decode<Lan>(json.encode(before))
+  expect after.cool_off == longest and after.holds(left).map(hold => hold.freed_at) == [left, left]
+}
+
+// Two members join, one leaves, and the LAN is the same after a restart.
+fn expect_restart_keeps(prefixes: Prefixes, staying: u32, leaving: u32) {
+  var before = Lan.new(prefixes, 1h)
+  gone = before.assign(leaving, start)
+  kept = before.assign(staying, start)
+  _ = before.disconnect(gone.connection, start)
+
+  after = json.decode<Lan>(json.encode(before))
+  expect after.prefixes.ipv4 == prefixes.ipv4 and after.prefixes.ipv6 == prefixes.ipv6
+  expect after.assignments() == [kept]
+  expect after.holds(start) == before.holds(start) and after.holds(start).size == 2
+}
+
+type Ipv4Length = Int where 0 <= it <= 30
+type Ipv6Length = Int where 0 <= it <= 72
+
+test "a LAN reads back under any prefixes" (
+  ipv4: (u32, Ipv4Length),
+  ipv6: (u64, u64, Ipv6Length),
+  staying: u32,
+  leaving: u32,
+) {
+  net4 = Net.new(:v4(ipv4.0), ipv4.1) else panic("the length is in range")
+  net6 = Net.new(:v6(ipv6.0, ipv6.1), ipv6.2) else panic("the length is in range")
+  expect_restart_keeps(Prefixes.parse("{net4}", "{net6}"), staying, leaving)
+}
+
+test "a LAN reads back under the widest and the narrowest prefixes" {
+  ipv4 = each("0.0.0.0/0", "198.51.100.0/22", "255.255.255.252/30")
+  ipv6 = each("::/0", "2001:db8:7f8::/48", "ffff:ffff:ffff:ffff:ff00::/72")
+  expect_restart_keeps(Prefixes.parse(ipv4, ipv6), 0, 4_294_967_295)
+}
+
+test "a restart keeps the order of the assignments, and a hold that has ended" {
+  var before = Lan.new(Prefixes.parse("192.0.2.0/24", "2001:db8::/64"), 1h)
+  made = [3, 2, 1].map(number => before.assign(u32(number), start))
+  _ = [before.leave(3, start), before.leave(2, start)]
+  newest = before.assign(0, start + 1h)
+
+  after = json.decode<Lan>(json.encode(before))
+  expect after.assignments() == [made[2], newest]
+  expect after.holds(start).map(hold => hold.address) == [made[1].ipv4, made[1].ipv6, made[0].ipv6]
+}
+
+// A default for any of these would give out addresses that are in use, or cut a cool-off short.
+test "a file that has lost any field is refused" {
+  name = each(
+    "ipv4_prefix",
+    "ipv6_prefix",
+    "cool_off_seconds",
+    "assignments",
+    "holds",
+    "connection",
+    "number",
+    "index",
+    "ipv4",
+    "ipv6",
+    "address",
+    "freed_at",
+  )
+
+  // Each place that has the name loses it in turn, since a reader skips a name it doesn't know.
+  pieces = saved.split_text("\"{name}\":").list()
+  lost = each(1..pieces.size)
+  damaged = [pieces[..lost], pieces[lost..]].map(part => part.join("\"{name}\":")).join(`"other":`)
+  expect json.decode<Lan>(damaged) fails json.Error { cause: :missing, .. }
+}
+
+test "a file can't empty a list by a null or by naming it again" {
+  list = each(`"assignments":`, `"holds":`)
+  damaged = each(saved.replace(list, list + `null,"other":`), saved.replace("]}", "],{list}[]}"))
+  expect json.decode<Lan>(damaged) fails json.Error { .. }
+}
+
+test "a file that's cut short is refused" {
+  for size in 0..saved.size {
+    expect json.decode<Lan>(saved[..size]) fails json.Error { .. }
+  }
+}
+
 test "a file that breaks a rule is refused" {
   (good, bad) = each(
     ("192.0.2.0/30", "192.0.2.0/31"),
     ("3600", "-1"),
     (`"holds"`, `"other"`),
     ("192.0.2.1", "192.0.2.0"),
+    ("192.0.2.1", "192.0.2.3"),
     ("2001:db8::6:4496:1", "2001:db8::6:4495:1"),
     ("192.0.2.2", "192.0.2.1"),
     ("192.0.2.2", "10.0.0.1"),
+    ("192.0.2.2", "192.0.2.0"),
+    ("192.0.2.2", "192.0.2.3"),
+    ("192.0.2.2", "::ffff:192.0.2.2"),
+    ("2001:db8::6:4497:1", "2001:db8::"),
+    ("2001:db8::/64", "2001:db8:1::/64"),
     ("2001:db8::6:4497:1", "192.0.2.2"),
     ("2001:db8::6:4497:1", "2001:db8::6:4497:2"),
     (`"index":1`, `"index":0`),
