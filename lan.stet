@@ -32,6 +32,7 @@ pub type Lan {
 
   claim every _, assignment in @assigned { fits(@prefixes, assignment) }
   claim every address, hold in @freed { hold.address == address and not @assigned.has(address) }
+  claim every _, hold in @freed { was_assignable(@prefixes, hold) }
 
   // These bind a method that's added later too. The exceptions have claims of their own, and one
   // that's added to them belongs in proved.stet's `Call`, which proves the rules for it.
@@ -44,6 +45,10 @@ pub type Lan {
 spec fn fits(prefixes: Prefixes, assignment: Assignment) -> Bool {
   prefixes.is_ipv4_host(assignment.ipv4)
     and assignment.ipv6 == prefixes.encode(assignment.connection)
+}
+
+spec fn was_assignable(prefixes: Prefixes, hold: Hold) -> Bool {
+  prefixes.is_ipv4_host(hold.address) or hold.address == prefixes.encode(hold.connection)
 }
 
 // An `unassignable` address is outside the prefixes, is reserved, or spells no connection.

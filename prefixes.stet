@@ -33,6 +33,11 @@ BadPrefix is Shown {
 // Reads two prefixes in CIDR notation. One with bits set past its length, such as 192.0.2.1/24, is
 // refused, since either its address or its length is a slip.
 pub fn Prefixes.parse(ipv4: Str, ipv6: Str) -> Prefixes fails BadPrefix {
+  claim succeeds == are_usable(addr.parse_net(ipv4), addr.parse_net(ipv6))
+  claim if succeeds {
+    result.ipv4 == addr.parse_net(ipv4) and result.ipv6 == addr.parse_net(ipv6)
+  }
+
   net4 = addr.parse_net(ipv4) else fail :not_ipv4(ipv4)
   net6 = addr.parse_net(ipv6) else fail :not_ipv6(ipv6)
   if net4.first is not :v4(_) { fail :not_ipv4(ipv4) }
@@ -40,6 +45,16 @@ pub fn Prefixes.parse(ipv4: Str, ipv6: Str) -> Prefixes fails BadPrefix {
   if net4.prefix_length > longest_ipv4 { fail :ipv4_too_long(net4) }
   if net6.prefix_length > longest_ipv6 { fail :ipv6_too_long(net6) }
   Prefixes { ipv4: net4, ipv6: net6 }
+}
+
+// The limits are README.md's, and are written out so that a slip in a constant can't change them.
+spec fn are_usable(ipv4: Net?, ipv6: Net?) -> Bool {
+  ipv4 is some(net4)
+    and net4.first is :v4(_)
+    and net4.prefix_length <= 30
+    and ipv6 is some(net6)
+    and net6.first is :v6(_, _)
+    and net6.prefix_length <= 72
 }
 
 // Returns a connection's IPv6 address, whether or not it's assigned.

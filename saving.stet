@@ -30,11 +30,20 @@ pub Lan is StandIn {
   rejection = "must have valid prefixes and a cool-off of 0 or more, and list each address once, as the LAN would assign it"
 
   fn from_stand_in(take saved: SavedLan) -> Lan? {
+    claim if result is some(lan) { saved.describes(lan) }
+    claim (result is not none)
+      == (Prefixes.parse(saved.ipv4_prefix, saved.ipv6_prefix) returns prefixes
+        and saved.is_valid_under(prefixes))
+
     prefixes = Prefixes.parse(saved.ipv4_prefix, saved.ipv6_prefix) catch _ { return none }
     var lan = Lan.new(prefixes, saved.cool_off_seconds) catch _ { return none }
 
     // There are no holds yet, so any time will do.
-    for assignment in saved.assignments {
+    for at, assignment in saved.assignments {
+      invariant lan.prefixes == prefixes and lan.cool_off == saved.cool_off_seconds
+      invariant lan.freed.is_empty() and lan.has_assignments(saved.assignments[..at])
+      invariant are_apart(saved.assignments[..at])
+
       made = lan.assign_exactly(assignment.connection, assignment.ipv4, Moment.epoch()) catch _ {
         return none
       }
@@ -42,7 +51,9 @@ pub Lan is StandIn {
       if made != assignment { return none }
     }
 
-    for hold in saved.holds {
+    for at, hold in saved.holds {
+      invariant lan.has_holds(saved.holds[..at]) and holds_are_apart(saved.holds[..at])
+
       if lan.assigned.has(hold.address) or lan.freed.has(hold.address) { return none }
       if not prefixes.is_ipv4_host(hold.address)
           and prefixes.encode(hold.connection) != hold.address {
@@ -53,5 +64,51 @@ pub Lan is StandIn {
     }
 
     lan
+  }
+}
+
+// The Lan has the file's settings, assignments and holds, and no others.
+spec fn SavedLan.describes(self, lan: Lan) -> Bool {
+  addr.parse_net(@ipv4_prefix) == lan.prefixes.ipv4
+    and addr.parse_net(@ipv6_prefix) == lan.prefixes.ipv6
+    and @cool_off_seconds == lan.cool_off
+    and lan.has_assignments(@assignments)
+    and lan.has_holds(@holds)
+}
+
+spec fn Lan.has_assignments(self, listed: [Assignment]) -> Bool {
+  (every assignment in listed { @assigned.get(assignment.ipv4) == assignment })
+    and every _, assignment in @assigned { listed.has(assignment) }
+}
+
+spec fn Lan.has_holds(self, listed: [Hold]) -> Bool {
+  (every hold in listed { @freed.get(hold.address) == hold })
+    and every _, hold in @freed { listed.has(hold) }
+}
+
+// The file lists each address once, as a LAN with these prefixes would assign it.
+spec fn SavedLan.is_valid_under(self, prefixes: Prefixes) -> Bool {
+  @cool_off_seconds >= 0s
+    and are_apart(@assignments)
+    and holds_are_apart(@holds)
+    and (every assignment in @assignments { fits(prefixes, assignment) })
+    and every hold in @holds {
+      was_assignable(prefixes, hold) and every other in @assignments {
+        hold.address != other.ipv4 and hold.address != other.ipv6
+      }
+    }
+}
+
+spec fn are_apart(listed: [Assignment]) -> Bool {
+  every i in 0..listed.size {
+    every j in 0..i {
+      listed[i].ipv4 != listed[j].ipv4 and listed[i].ipv6 != listed[j].ipv6
+    }
+  }
+}
+
+spec fn holds_are_apart(listed: [Hold]) -> Bool {
+  every i in 0..listed.size {
+    every j in 0..i { listed[i].address != listed[j].address }
   }
 }
