@@ -4,7 +4,7 @@ part saving
 
 import addr { Addr }
 import ./interface_id { Connection, Index, NetworkNumber, max_index }
-import ./prefixes { Prefixes }
+import ./prefixes { Prefixes, prefix_reads_back }
 
 // The two addresses of one connection.
 pub data Assignment { connection: Connection, ipv4: Addr, ipv6: Addr }
@@ -119,6 +119,8 @@ pub fn Lan.status(self, address: Addr, now: Moment) -> Status {
 
 // Returns the current assignments, in the order they were made.
 pub fn Lan.assignments(self) -> List<Assignment> {
+  claim @has_assignments(result) and are_apart(result)
+
   @assigned.filter_map((address, assignment) => if address is :v4(_) { assignment } else { none })
 }
 

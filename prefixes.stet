@@ -57,6 +57,30 @@ spec fn are_usable(ipv4: Net?, ipv6: Net?) -> Bool {
     and net6.prefix_length <= 72
 }
 
+// A saved LAN has its prefixes as text.
+pub proof fn prefix_reads_back(net: Net) {
+  require addr.is_network_start(net.first, net.prefix_length)
+  claim addr.parse_net("{net}") == net
+
+  prove "{net}".bytes == addr.text_of(net.first) + ['/'] + signed_decimal(net.prefix_length)
+
+  cidr_reads_back(net.first, net.prefix_length)
+}
+
+proof fn cidr_reads_back(first: Addr, length: Int) {
+  require 0 <= length <= 128
+
+  spec text = addr.text_of(first) + ['/'] + signed_decimal(length)
+  claim addr.parsed_cidr(text) == some((first, length))
+
+  addr.text_round_trip(first)
+  prove not addr.text_of(first).has('/')
+  prove text.cut('/').0 == addr.text_of(first)
+  prove text.cut('/').1 == some(signed_decimal(length))
+  prove signed_decimal(length).parse_digits(10) is some(number) and number == length
+  prove signed_decimal(length).size == 1 or signed_decimal(length)[0] != '0'
+}
+
 // Returns a connection's IPv6 address, whether or not it's assigned.
 pub fn Prefixes.encode(self, connection: Connection) -> Addr {
   claim @ipv6.contains_exact(result) and result != @ipv6.first

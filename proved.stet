@@ -3,17 +3,18 @@
 
 import addr { Addr }
 import ./interface_id { Connection, NetworkNumber }
-import ./lan { Lan }
+import ./lan { Lan, a_restart_changes_nothing }
 import ./prefixes
 
-// Every call that may end a connection or a hold. The claims on Lan make any other method keep
-// both, so it can't break the laws below.
+// Every call that may end a connection or a hold, and a restart, which saves the Lan and loads it.
+// The claims on Lan make any other method keep both, so it can't break the laws below.
 pub type Call =
   | assign(NetworkNumber)
   | assign_exactly(Connection, Addr)
   | leave(NetworkNumber)
   | disconnect(Connection)
   | release_early(Addr)
+  | restart
 
 // The times of a list of steps needn't be in order.
 pub data Step { call: Call, now: Moment }
@@ -30,6 +31,10 @@ fn perform(edit lan: Lan, step: Step) {
     :leave(number) => _ = lan.leave(number, step.now) catch _ { return }
     :disconnect(connection) => _ = lan.disconnect(connection, step.now) catch _ { return }
     :release_early(address) => _ = lan.release_early(address, step.now) catch _ { return }
+    :restart => {
+      proof a_restart_changes_nothing(lan)
+      lan = Lan.from_stand_in(lan.stand_in()) else never
+    }
   }
 }
 

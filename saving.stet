@@ -14,10 +14,15 @@ data SavedLan {
   holds: List<Hold>,
 }
 
+pub SavedLan is Json
 pub Lan is Json
 
 pub Lan is StandIn {
   fn stand_in(self) -> SavedLan {
+    claim result.describes(self) and result.is_valid_under(@prefixes)
+
+    proof prefix_reads_back(@prefixes.ipv4)
+    proof prefix_reads_back(@prefixes.ipv6)
     SavedLan {
       ipv4_prefix: "{@prefixes.ipv4}",
       ipv6_prefix: "{@prefixes.ipv6}",
@@ -65,6 +70,31 @@ pub Lan is StandIn {
 
     lan
   }
+}
+
+// std writes and reads a Lan by way of its stand-in, so these are the two halves of a restart.
+pub proof fn a_restart_changes_nothing(lan: Lan) {
+  claim json.try_decode<SavedLan>(json.encode(lan.stand_in())) == lan.stand_in()
+  claim Lan.from_stand_in(lan.stand_in()) == lan
+
+  spec saved = lan.stand_in()
+  prove Prefixes.parse(saved.ipv4_prefix, saved.ipv6_prefix) returns prefixes
+    and prefixes == lan.prefixes
+  prove Lan.from_stand_in(saved) is not none
+  if Lan.from_stand_in(saved) is some(loaded) { a_file_describes_one_lan(saved, lan, loaded) }
+}
+
+proof fn a_file_describes_one_lan(saved: SavedLan, a: Lan, b: Lan) {
+  require saved.describes(a), saved.describes(b)
+  claim a == b
+
+  prove a.prefixes == b.prefixes
+  prove every address, assignment in a.assigned { b.assigned.get(address) == assignment }
+  prove every address, assignment in b.assigned { a.assigned.get(address) == assignment }
+  prove a.assigned == b.assigned
+  prove every address, hold in a.freed { b.freed.get(address) == hold }
+  prove every address, hold in b.freed { a.freed.get(address) == hold }
+  prove a.freed == b.freed
 }
 
 // The Lan has the file's settings, assignments and holds, and no others.
