@@ -4,7 +4,7 @@ part saving
 
 import addr { Addr }
 import ./interface_id { Connection, Index, NetworkNumber, max_index }
-import ./prefixes { Prefixes, prefix_reads_back }
+import ./prefixes { Prefixes, decode_undoes_encode, prefix_reads_back }
 
 // The two addresses of one connection.
 pub data Assignment { connection: Connection, ipv4: Addr, ipv6: Addr }
@@ -111,6 +111,19 @@ pub fn Lan.is_member(self, number: NetworkNumber) -> Bool {
 }
 
 pub fn Lan.status(self, address: Addr, now: Moment) -> Status {
+  claim match result {
+    :assigned(assignment) => @assigned.get(address) == assignment
+    :held(hold) => @is_holding(hold, now) and hold.address == address
+    :free => @is_free(address, now) and is_for_members(@prefixes, address)
+    :unassignable => @is_free(address, now) and not is_for_members(@prefixes, address)
+  }
+
+  prove every connection: Connection {
+    @prefixes.decode(@prefixes.encode(connection)) == connection
+  } by {
+    decode_undoes_encode(@prefixes, connection)
+  }
+
   if @assigned.get(address) is some(assignment) { return :assigned(assignment) }
   if @hold_on(address, now) is some(hold) { return :held(hold) }
   if @prefixes.is_ipv4_host(address) or @prefixes.decode(address) is not none { return :free }
@@ -126,13 +139,28 @@ pub fn Lan.assignments(self) -> List<Assignment> {
 
 // Returns the holds that haven't ended, in order of address.
 pub fn Lan.holds(self, now: Moment) -> List<Hold> {
+  claim every hold: Hold { result.has(hold) == @is_holding(hold, now) }
+  claim every i in 1..result.size { is_lower(result[i - 1].address, result[i].address) }
+
   var holds = @freed.filter_map((address, _) => @hold_on(address, now))
+  prove every a: Addr {
+    every b: Addr { a.is_before(b) == is_lower(a, b) }
+  }
+
+  prove holds_are_apart(holds)
   holds.sort_with((a, b) => a.address.is_before(b.address))
+  prove holds_are_apart(holds)
+  prove every i in 1..holds.size { not holds[i].address.is_before(holds[i - 1].address) }
   holds
 }
 
 // Returns the first moment at which a held address is free.
-pub fn Lan.end_of(self, hold: Hold) -> Moment { hold.freed_at + @cool_off }
+pub fn Lan.end_of(self, hold: Hold) -> Moment {
+  // No Moment is later than 2^59 microseconds.
+  claim result.micros() == min(hold.freed_at.micros() + @cool_off.micros(), 1 << 59)
+
+  hold.freed_at + @cool_off
+}
 
 // Gives a member a new connection, with the lowest free IPv4 address and its lowest free index.
 // Each call adds another.
@@ -294,6 +322,25 @@ pub spec fn Lan.is_free(self, address: Addr, now: Moment) -> Bool {
     } else {
       true
     }
+}
+
+spec fn Lan.is_holding(self, hold: Hold, now: Moment) -> Bool {
+  @freed.get(hold.address) == hold and not @is_free(hold.address, now)
+}
+
+spec fn is_for_members(prefixes: Prefixes, address: Addr) -> Bool {
+  prefixes.is_ipv4_host(address)
+    or any connection: Connection { prefixes.encode(connection) == address }
+}
+
+// Addresses are in numeric order, with IPv4 first.
+spec fn is_lower(a: Addr, b: Addr) -> Bool { rank(a) < rank(b) }
+
+spec fn rank(address: Addr) -> Int {
+  match address {
+    :v4(number) => Int(number)
+    :v6(high, low) => (1 << 32) + Int(high) * (1 << 64) + Int(low)
+  }
 }
 
 spec fn Lan.has_free_ipv4(self, now: Moment) -> Bool {

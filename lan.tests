@@ -75,6 +75,20 @@ test "a member who leaves gives up all of its addresses, and nobody else's" {
   expect lan.leave(64496, start + 1h) fails :not_a_member(64496)
 }
 
+test "holds are listed in order of address, whatever order they began in" {
+  var lan = lan_of("192.0.2.0/24")
+  for number in [9, 10, 2] { _ = lan.assign(u32(number), start) }
+  for number in [10, 2, 9] { _ = lan.leave(u32(number), start) }
+  expect lan.holds(start).map(hold => "{hold.address}") == [
+    "192.0.2.1",
+    "192.0.2.2",
+    "192.0.2.3",
+    "2001:db8::2:1",
+    "2001:db8::9:1",
+    "2001:db8::10:1",
+  ]
+}
+
 test "one connection can end while the member keeps another" {
   var lan = lan_of("192.0.2.0/24")
   first = lan.assign(64496, start)
@@ -124,10 +138,11 @@ test "one call with a clock that's far ahead leaves the other holds alone" {
 
 test "a hold outlasts the last Moment, if its cool-off does" {
   var lan = lan_of("192.0.2.0/30")
-  last = start + forever
+  last = start + Duration.from_ms(Int.max_value())
+  expect last + 1us == last
   made = lan.assign(1, start)
   _ = lan.leave(1, last - 1s)
-  expect lan.status(made.ipv4, last) is :held(_)
+  expect lan.status(made.ipv4, last) is :held(hold) and lan.end_of(hold) == last
 }
 
 test "a cool-off may be zero, but not negative" {
