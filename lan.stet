@@ -172,6 +172,15 @@ pub fn Lan.assign(edit self, number: NetworkNumber, now: Moment) -> Assignment f
     identical(self, old self)
   }
 
+  claim if succeeds {
+    (old self).has_no_ipv4_below(result.ipv4, now)
+      and (old self).has_no_index_below(result.connection, now)
+  } else if (old self).has_free_ipv4(now) {
+    fails :no_index_left(named) and named == number
+  } else {
+    fails :no_ipv4_left
+  }
+
   ipv4 = @lowest_free_ipv4(now) else fail :no_ipv4_left
   connection = @lowest_free_connection(number, now) else fail :no_index_left(number)
   @assign_exactly(connection, ipv4, now)
@@ -207,6 +216,13 @@ pub fn Lan.assign_exactly(edit self, connection: Connection, ipv4: Addr, now: Mo
 pub fn Lan.leave(edit self, number: NetworkNumber, now: Moment) -> List<Assignment> fails Refusal {
   claim succeeds == (old self).is_member(number)
   claim if succeeds { @only_freed(old self, number, none, now) } else { identical(self, old self) }
+  claim if succeeds {
+    every assignment: Assignment {
+      result.has(assignment)
+        == ((old @assigned).get(assignment.ipv4) == assignment
+          and assignment.connection.number == number)
+    }
+  }
 
   if not @is_member(number) { fail :not_a_member(number) }
   ending = @assignments().filter(assignment => assignment.connection.number == number)
@@ -218,7 +234,8 @@ pub fn Lan.leave(edit self, number: NetworkNumber, now: Moment) -> List<Assignme
 pub fn Lan.disconnect(edit self, connection: Connection, now: Moment) -> Assignment fails Refusal {
   claim succeeds == ((old self).owner(@prefixes.encode(connection)) is not none)
   claim if succeeds {
-    @only_freed(old self, connection.number, connection.index, now)
+    (old @assigned).get(@prefixes.encode(connection)) == result
+      and @only_freed(old self, connection.number, connection.index, now)
   } else {
     identical(self, old self)
   }
@@ -234,7 +251,11 @@ pub restricted fn Lan.release_early(edit self, address: Addr, now: Moment) -> Ho
   weakens "The address can be reassigned before its cool-off ends, so stale routes may reach its next owner."
 
   claim succeeds == ((old self).owner(address) is none and not (old self).is_free(address, now))
-  claim if succeeds { @only_released(old self, address) } else { identical(self, old self) }
+  claim if succeeds {
+    (old @freed).get(address) == result and @only_released(old self, address)
+  } else {
+    identical(self, old self)
+  }
 
   hold = @hold_on(address, now) else fail :not_held(address)
   _ = @freed.swap_remove(address)
@@ -284,7 +305,10 @@ fn Lan.hold_on(self, address: Addr, now: Moment) -> Hold? {
 }
 
 fn Lan.lowest_free_ipv4(self, now: Moment) -> Addr? {
-  claim if result is some(ipv4) { @prefixes.is_ipv4_host(ipv4) and @is_free(ipv4, now) }
+  claim if result is some(ipv4) {
+    @prefixes.is_ipv4_host(ipv4) and @is_free(ipv4, now) and @has_no_ipv4_below(ipv4, now)
+  }
+
   claim if result is none { not @has_free_ipv4(now) }
 
   (first, last) = @prefixes.ipv4_hosts()
@@ -297,7 +321,9 @@ fn Lan.lowest_free_ipv4(self, now: Moment) -> Addr? {
 
 fn Lan.lowest_free_connection(self, number: NetworkNumber, now: Moment) -> Connection? {
   claim if result is some(connection) {
-    connection.number == number and @is_free(@prefixes.encode(connection), now)
+    connection.number == number
+      and @is_free(@prefixes.encode(connection), now)
+      and @has_no_index_below(connection, now)
   }
 
   claim if result is none { not @has_free_index(number, now) }
@@ -355,6 +381,20 @@ spec fn Lan.has_free_index(self, number: NetworkNumber, now: Moment) -> Bool {
   }
 }
 
+spec fn Lan.has_no_ipv4_below(self, ipv4: Addr, now: Moment) -> Bool {
+  every host: u32 {
+    if is_lower(:v4(host), ipv4) and @prefixes.is_ipv4_host(:v4(host)) {
+      not @is_free(:v4(host), now)
+    }
+  }
+}
+
+spec fn Lan.has_no_index_below(self, connection: Connection, now: Moment) -> Bool {
+  every index in 1..connection.index {
+    not @is_free(@prefixes.encode(Connection { number: connection.number, index }), now)
+  }
+}
+
 spec fn Lan.has_room_for(self, number: NetworkNumber, now: Moment) -> Bool {
   @has_free_ipv4(now) and @has_free_index(number, now)
 }
@@ -403,7 +443,9 @@ spec fn Lan.only_freed(
 ) -> Bool {
   @has_settings_of(before) and every address: Addr {
     if before.is_owned_by(address, number, index) {
-      @owner(address) is none and @freed_at(address) == now
+      @owner(address) is none
+        and @freed_at(address) == now
+        and @freed.get(address)?.connection == before.owner(address)
     } else {
       @agrees_on(before, address)
     }
