@@ -1,0 +1,73 @@
+// What an operator reads when something is refused. Each message comes from a real call, so this
+// also checks the values that the call puts in it.
+
+import addr
+import json
+import peering { BadPrefix, Connection, Lan, NegativeCoolOff, Prefixes, Refusal }
+
+const start = Moment.from_seconds(1_800_000_000)
+
+fn ip(text: Str) -> addr.Addr { addr.parse(text) else panic("not an address") }
+
+fn lan_of(ipv4: Str) -> Lan { Lan.new(Prefixes.parse(ipv4, "2001:db8::/64"), 24h) }
+
+fn message_of<T>(call: fn() -> T fails Refusal) -> Text {
+  _ = call() catch refusal { return "{refusal}" }
+  "not refused"
+}
+
+test "a refusal names what's in the way" {
+  var lan = lan_of("192.0.2.0/30")
+  _ = [lan.assign(64496, start), lan.assign(64497, start)]
+  _ = lan.leave(64497, start)
+  now = start + 1h
+  unused = Connection { number: 64500, index: 2 }
+
+  expect message_of(() => lan.assign(64500, now)) == "no IPv4 address is free"
+  expect message_of(() => lan.assign_exactly(unused, ip("192.0.2.3"), now))
+    == "192.0.2.3 isn't one of this LAN's IPv4 addresses for members"
+  expect message_of(() => lan.assign_exactly(unused, ip("192.0.2.1"), now))
+    == "192.0.2.1 is already assigned"
+  expect message_of(() => lan.assign_exactly(unused, ip("192.0.2.2"), now))
+    == "192.0.2.2 is held until 2027-01-16T08:00:00.000Z"
+  expect message_of(() => lan.leave(64500, now)) == "AS64500 has no addresses"
+  expect message_of(() => lan.disconnect(unused, now)) == "AS64500 has no connection 2"
+  expect message_of(() => lan.release_early(ip("2001:db8::6:4496:1"), now))
+    == "2001:db8::6:4496:1 isn't being held"
+}
+
+test "a member with no index left is named" {
+  var lan = lan_of("10.0.0.0/16")
+  for index in 1..=9999 {
+    _ = lan.assign_exactly(Connection { number: 7, index }, :v4(u32(0x0a00_0000 + index)), start)
+  }
+
+  expect message_of(() => lan.assign(7, start)) == "no IPv6 address is free for AS7"
+}
+
+fn problem_with(ipv4: Str, ipv6: Str) -> Text {
+  _ = Prefixes.parse(ipv4, ipv6) catch BadPrefix(problem) { return "{problem}" }
+  "accepted"
+}
+
+test problem_with {
+  "192.0.2.1/24", "2001:db8::/64" => "192.0.2.1/24 isn't an IPv4 prefix, such as 192.0.2.0/24"
+  "fd00::/64", "2001:db8::/64"    => "fd00::/64 isn't an IPv4 prefix, such as 192.0.2.0/24"
+  "192.0.2.0/24", "fd00::1/64"    => "fd00::1/64 isn't an IPv6 prefix, such as 2001:db8::/64"
+  "192.0.2.0/24", "10.0.0.0/8"    => "10.0.0.0/8 isn't an IPv6 prefix, such as 2001:db8::/64"
+  "192.0.2.0/31", "2001:db8::/64" => "192.0.2.0/31 has no addresses for members: use a /30 or wider"
+  "192.0.2.0/24", "fd00::/73"     => "fd00::/73 can't hold every network number: use a /72 or wider"
+
+  // Taking that advice works.
+  "192.0.2.0/30", "fd00::/72"     => "accepted"
+}
+
+expect "{NegativeCoolOff {}}" == "the cool-off can't be negative"
+
+test "a file that breaks a rule is told the rules" {
+  broken = json.encode(lan_of("192.0.2.0/30")).replace("/30", "/31")
+  expect json.decode<Lan>(broken) fails json.Error {
+    reason: "must have valid prefixes and a cool-off of 0 or more, and list each address once, as the LAN would assign it",
+    ..,
+  }
+}
