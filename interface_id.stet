@@ -20,11 +20,25 @@ pub const bits = 56
 pub fn encode(connection: Connection) -> u64 {
   claim 0 < result < 1 << bits
 
+  // Read aloud, its digits are the network number's and then the index's.
+  claim reads_as(result / 0x1_0000_0000_0000, connection.number / 100_000_000)
+    and reads_as(result / 0x1_0000_0000 % 0x1_0000, connection.number / 10_000 % 10_000)
+    and reads_as(result / 0x1_0000 % 0x1_0000, connection.number % 10_000)
+    and reads_as(result % 0x1_0000, connection.index)
+
   number = Int(connection.number)
   high = write_group(number / 100_000_000)
   middle = write_group(number / 10_000 % 10_000)
   low = write_group(number % 10_000)
   u64(((high * 0x1_0000 + middle) * 0x1_0000 + low) * 0x1_0000 + write_group(connection.index))
+}
+
+// A group's four hexadecimal digits are the four decimal digits of n.
+spec fn reads_as(group: Int, n: Int) -> Bool {
+  group / 0x1000 == n / 1000
+    and group / 0x100 % 0x10 == n / 100 % 10
+    and group / 0x10 % 0x10 == n / 10 % 10
+    and group % 0x10 == n % 10
 }
 
 // Returns none if no connection has this interface part.
