@@ -143,14 +143,10 @@ pub fn Lan.holds(self, now: Moment) -> List<Hold> {
   claim every i in 1..result.size { is_lower(result[i - 1].address, result[i].address) }
 
   var holds = @freed.filter_map((address, _) => @hold_on(address, now))
-  prove every a: Addr {
-    every b: Addr { a.is_before(b) == is_lower(a, b) }
-  }
 
+  // No two of them tie, so the sort's order is strict.
   prove holds_are_apart(holds)
   holds.sort_with((a, b) => a.address.is_before(b.address))
-  prove holds_are_apart(holds)
-  prove every i in 1..holds.size { not holds[i].address.is_before(holds[i - 1].address) }
   holds
 }
 

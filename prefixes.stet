@@ -62,8 +62,6 @@ pub proof fn prefix_reads_back(net: Net) {
   require addr.is_network_start(net.first, net.prefix_length)
   claim addr.parse_net("{net}") == net
 
-  prove "{net}".bytes == addr.text_of(net.first) + ['/'] + signed_decimal(net.prefix_length)
-
   cidr_reads_back(net.first, net.prefix_length)
 }
 
@@ -74,11 +72,9 @@ proof fn cidr_reads_back(first: Addr, length: Int) {
   claim addr.parsed_cidr(text) == some((first, length))
 
   addr.text_round_trip(first)
+
+  // So the reader cuts the text just where the length was joined on.
   prove not addr.text_of(first).has('/')
-  prove text.cut('/').0 == addr.text_of(first)
-  prove text.cut('/').1 == some(signed_decimal(length))
-  prove signed_decimal(length).parse_digits(10) is some(number) and number == length
-  prove signed_decimal(length).size == 1 or signed_decimal(length)[0] != '0'
 }
 
 // Returns a connection's IPv6 address, whether or not it's assigned.

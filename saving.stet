@@ -88,7 +88,6 @@ proof fn a_file_describes_one_lan(saved: SavedLan, a: Lan, b: Lan) {
   require saved.describes(a), saved.describes(b)
   claim a == b
 
-  prove a.prefixes == b.prefixes
   prove every address, assignment in a.assigned { b.assigned.get(address) == assignment }
   prove every address, assignment in b.assigned { a.assigned.get(address) == assignment }
   prove a.assigned == b.assigned
