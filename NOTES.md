@@ -12,12 +12,14 @@
 4. Every address that I'm given is inside the LAN's prefix, and is never the prefix's first.
 5. If my exchange bans the marked call, tooling that uses it doesn't build.
 6. I'm not turned away while the LAN has addresses for me, and a refused call changes nothing.
+7. A restart forgets neither my addresses nor any hold, and a file that has lost either list doesn't load.
 
 ## Other rules
 - A cool-off runs from the time passed to `leave` or `disconnect`, and the address is free at the very moment that it ends.
 - A cool-off may be zero, but not negative. No call changes it once the LAN is made.
 - If the clock goes back, a hold that had ended applies again, unless its address has been assigned since.
 - An ended hold stays in the saved JSON until its address is assigned again.
+- A saved file has to have every field, and only once. A field that the package doesn't know is skipped.
 - Releasing one of a connection's addresses leaves the other held. A released address is free for any member, and isn't kept for the one who had it.
 - Releasing an address that isn't held is refused, even if its hold has just ended. So is the leaving of a network that has no connections.
 - Every 32-bit network number is accepted, including 0 and the private and reserved ones.

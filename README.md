@@ -61,16 +61,29 @@ The call is marked, so `nobody may use other opt-outs` bans it too, and so does 
 The package trusts the times that you pass and the JSON that you load, so the ban doesn't stop a tool that gives a false time or edits the saved holds.
 
 ## What's proved
-These hold for every input, and any series of calls on one Lan.
-- Decoding an encoded address returns exactly the network number and index that produced it, and no other address decodes to them. An assigned IPv6 address decodes to its owner.
+These hold for every input, and any series of the calls above on one Lan, with restarts between them.
+- An IPv6 address is the prefix, and then the network number and the index in decimal digits. Decoding it returns exactly those two, and no other address decodes to them. An assigned IPv6 address decodes to its owner.
 - No address is assigned to two connections at once, and a connection keeps its addresses until it's ended.
 - A freed address isn't reassigned before its cool-off ends, unless that very address was released by `release_early`.
 - Every assigned address is inside its prefix, and isn't the prefix's first address or the IPv4 broadcast address.
-- `assign` succeeds whenever an IPv4 address and one of the member's indexes are free. A refused call changes nothing.
+- `assign` succeeds whenever an IPv4 address and one of the member's indexes are free, and takes the lowest of each. `assign_exactly` succeeds whenever both addresses are free and are for members. A refused call changes nothing.
+- `leave`, `disconnect` and `release_early` return what they ended, and leave every other address alone.
+- `status` tells the truth about any address. `assignments` lists each assignment once, and `holds` lists just the holds that haven't ended, in order of address. `end_of` is the time of freeing plus the cool-off, or the last Moment if that's sooner.
+- `Prefixes.parse` accepts exactly a well-formed IPv4 prefix of /30 or wider with an IPv6 one of /72 or wider.
+- Any Lan that's saved loads again, with the same prefixes, cool-off, assignments and holds.
+- Once a file's fields have been read, it loads exactly if its settings are valid and it lists each address once, as the LAN would assign it. The Lan then has all that the file lists, and nothing else.
 - The package's own code doesn't panic.
 
+A method that's added to Lan later has to be proved not to change the prefixes or the cool-off, end a connection, or drop a hold.
+
+### Where the proofs stop
+- They assume std's claims, and go by the times that you pass.
+- A restart is proved in two halves: a Lan converts to the record that's saved and back, and that record reads back from its JSON. That `json.encode(lan)` and `json.decode<Lan>` put those halves together is only tested. Storing the text is up to you.
+- They can't tell a file that was edited within the rules, or an old one, from the latest.
+- The rule for later methods covers those that edit a Lan in place. That no other function makes or edits one, apart from `Lan.new` and the loader, is only tested (test/new_calls.sh).
+
 ## What's only tested
-- The digit groups read as the number and the index, and the lowest free address and index are the ones chosen.
-- Which prefixes are accepted, what `status`, `holds` and `end_of` report, what `leave`, `disconnect` and `release_early` return, and that `assignments` leaves none out.
-- A saved LAN loads with the same assignments and holds, and a file that breaks the rules is refused.
+- The saved file's layout, and that a file is refused if it's cut short or has lost a field.
+- The order of `assignments`, before and after a restart, and of what `leave` returns.
+- The text of each message, and which reason is given for a refusal, except by `assign`.
 - Each ban stops a build (test/ban.sh).
