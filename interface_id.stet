@@ -20,17 +20,20 @@ pub const bits = 56
 pub fn encode(connection: Connection) -> u64 {
   claim 0 < result < 1 << bits
 
-  // Read aloud, its digits are the network number's and then the index's.
-  claim reads_as(result / 0x1_0000_0000_0000, connection.number / 100_000_000)
-    and reads_as(result / 0x1_0000_0000 % 0x1_0000, connection.number / 10_000 % 10_000)
-    and reads_as(result / 0x1_0000 % 0x1_0000, connection.number % 10_000)
-    and reads_as(result % 0x1_0000, connection.index)
-
   number = Int(connection.number)
   high = write_group(number / 100_000_000)
   middle = write_group(number / 10_000 % 10_000)
   low = write_group(number % 10_000)
   u64(((high * 0x1_0000 + middle) * 0x1_0000 + low) * 0x1_0000 + write_group(connection.index))
+}
+
+// This isn't a claim on `encode`, where its arithmetic would slow the proof of every caller.
+pub proof fn digits_are_the_number_and_then_the_index(connection: Connection) {
+  spec id = encode(connection)
+  claim reads_as(id / 0x1_0000_0000_0000, connection.number / 100_000_000)
+    and reads_as(id / 0x1_0000_0000 % 0x1_0000, connection.number / 10_000 % 10_000)
+    and reads_as(id / 0x1_0000 % 0x1_0000, connection.number % 10_000)
+    and reads_as(id % 0x1_0000, connection.index)
 }
 
 // A group's four hexadecimal digits are the four decimal digits of n.

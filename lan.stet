@@ -134,6 +134,11 @@ pub fn Lan.status(self, address: Addr, now: Moment) -> Status {
 pub fn Lan.assignments(self) -> List<Assignment> {
   claim @has_assignments(result) and are_apart(result)
 
+  // Each assignment has just one entry under an IPv4 address.
+  prove every address, assignment in @assigned {
+    (address is :v4(_)) == (address == assignment.ipv4)
+  }
+
   @assigned.filter_map((address, assignment) => if address is :v4(_) { assignment } else { none })
 }
 
@@ -179,6 +184,10 @@ pub fn Lan.assign(edit self, number: NetworkNumber, now: Moment) -> Assignment f
 
   ipv4 = @lowest_free_ipv4(now) else fail :no_ipv4_left
   connection = @lowest_free_connection(number, now) else fail :no_index_left(number)
+
+  // Those two are the room that the first claim asks for.
+  prove ipv4 is :v4(host) and @prefixes.is_ipv4_host(:v4(host)) and @is_free(:v4(host), now)
+  prove @has_free_ipv4(now) and @has_free_index(number, now)
   @assign_exactly(connection, ipv4, now)
 }
 
@@ -378,6 +387,7 @@ spec fn Lan.has_free_index(self, number: NetworkNumber, now: Moment) -> Bool {
 }
 
 spec fn Lan.has_no_ipv4_below(self, ipv4: Addr, now: Moment) -> Bool {
+  opaque
   every host: u32 {
     if is_lower(:v4(host), ipv4) and @prefixes.is_ipv4_host(:v4(host)) {
       not @is_free(:v4(host), now)
@@ -386,6 +396,7 @@ spec fn Lan.has_no_ipv4_below(self, ipv4: Addr, now: Moment) -> Bool {
 }
 
 spec fn Lan.has_no_index_below(self, connection: Connection, now: Moment) -> Bool {
+  opaque
   every index in 1..connection.index {
     not @is_free(@prefixes.encode(Connection { number: connection.number, index }), now)
   }

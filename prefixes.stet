@@ -80,15 +80,21 @@ proof fn cidr_reads_back(first: Addr, length: Int) {
 // Returns a connection's IPv6 address, whether or not it's assigned.
 pub fn Prefixes.encode(self, connection: Connection) -> Addr {
   claim @ipv6.contains_exact(result) and result != @ipv6.first
-  claim @ipv6.first is :v6(high, low)
-    and result is :v6(result_high, result_low)
-    and result_high == high
-    and result_low == low + interface_id.encode(connection)
 
   id = U128 { low: interface_id.encode(connection) }
   number = as_number(@ipv6.first).checked_add(id) else panic("the prefix leaves room for it")
   proof interface_part_fits(@ipv6, id.low)
   :v6(number.high, number.low)
+}
+
+pub proof fn an_address_is_the_prefix_and_the_interface_part(
+  prefixes: Prefixes,
+  connection: Connection,
+) {
+  claim prefixes.ipv6.first is :v6(high, low)
+    and prefixes.encode(connection) is :v6(encoded_high, encoded_low)
+    and encoded_high == high
+    and encoded_low == low + interface_id.encode(connection)
 }
 
 // The prefix ends before the interface part begins, so adding one carries nothing into it.

@@ -2,8 +2,9 @@
 // for its proofs, and the package's users can't import it.
 
 import addr { Addr }
+import json
 import ./interface_id { Connection, NetworkNumber }
-import ./lan { Lan, a_restart_changes_nothing }
+import ./lan { Lan, SavedLan, loading_undoes_saving }
 import ./prefixes
 
 // Every call that may end a connection or a hold, and a restart, which saves the Lan and loads it.
@@ -31,11 +32,24 @@ fn perform(edit lan: Lan, step: Step) {
     :leave(number) => _ = lan.leave(number, step.now) catch _ { return }
     :disconnect(connection) => _ = lan.disconnect(connection, step.now) catch _ { return }
     :release_early(address) => _ = lan.release_early(address, step.now) catch _ { return }
-    :restart => {
-      proof a_restart_changes_nothing(lan)
-      lan = Lan.from_stand_in(lan.stand_in()) else never
-    }
+    :restart => restart(edit lan)
   }
+}
+
+fn restart(edit lan: Lan) {
+  claim never panics
+  claim lan.cool_off == old lan.cool_off and every address: Addr {
+    lan.owner(address) == (old lan).owner(address)
+      and lan.freed_at(address) == (old lan).freed_at(address)
+  }
+
+  proof loading_undoes_saving(lan)
+  lan = Lan.from_stand_in(lan.stand_in()) else panic("a saved Lan always loads")
+}
+
+// The other half of a restart. std writes and reads a Lan as its stand-in.
+pub proof fn what_is_saved_reads_back(saved: SavedLan) {
+  claim json.try_decode<SavedLan>(json.encode(saved)) == saved
 }
 
 spec fn ends(call: Call, connection: Connection) -> Bool {

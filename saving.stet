@@ -6,7 +6,7 @@ import json { Json }
 import time
 
 // No field has a default, since a file that had lost its holds would then free them all.
-data SavedLan {
+internal data SavedLan {
   ipv4_prefix: Text,
   ipv6_prefix: Text,
   cool_off_seconds: time.Seconds,
@@ -35,51 +35,73 @@ pub Lan is StandIn {
   rejection = "must have valid prefixes and a cool-off of 0 or more, and list each address once, as the LAN would assign it"
 
   fn from_stand_in(take saved: SavedLan) -> Lan? {
-    claim if result is some(lan) { saved.describes(lan) }
-    claim (result is not none)
-      == (Prefixes.parse(saved.ipv4_prefix, saved.ipv6_prefix) returns prefixes
-        and saved.is_valid_under(prefixes))
+    claim if result is some(lan) { saved.describes(lan) and saved.is_valid_under(lan.prefixes) }
+    claim every named: Prefixes {
+      if saved.names(named) and saved.is_valid_under(named) { result is not none }
+    }
 
     prefixes = Prefixes.parse(saved.ipv4_prefix, saved.ipv6_prefix) catch _ { return none }
     var lan = Lan.new(prefixes, saved.cool_off_seconds) catch _ { return none }
-
-    // There are no holds yet, so any time will do.
-    for at, assignment in saved.assignments {
-      invariant lan.prefixes == prefixes and lan.cool_off == saved.cool_off_seconds
-      invariant lan.freed.is_empty() and lan.has_assignments(saved.assignments[..at])
-      invariant are_apart(saved.assignments[..at])
-
-      made = lan.assign_exactly(assignment.connection, assignment.ipv4, Moment.epoch()) catch _ {
-        return none
-      }
-
-      if made != assignment { return none }
-    }
-
-    for at, hold in saved.holds {
-      invariant lan.has_holds(saved.holds[..at]) and holds_are_apart(saved.holds[..at])
-
-      if lan.assigned.has(hold.address) or lan.freed.has(hold.address) { return none }
-      if not prefixes.is_ipv4_host(hold.address)
-          and prefixes.encode(hold.connection) != hold.address {
-        return none
-      }
-
-      lan.freed[hold.address] = hold
+    if not lan.load_assignments(saved.assignments) or not lan.load_holds(saved.holds) {
+      return none
     }
 
     lan
   }
 }
 
-// std writes and reads a Lan by way of its stand-in, so these are the two halves of a restart.
-pub proof fn a_restart_changes_nothing(lan: Lan) {
-  claim json.try_decode<SavedLan>(json.encode(lan.stand_in())) == lan.stand_in()
+// Returns false if the LAN couldn't have made all of these.
+fn Lan.load_assignments(edit self, listed: [Assignment]) -> Bool {
+  proved require @assigned.is_empty() and @freed.is_empty()
+  claim result == (are_apart(listed) and every assignment in listed { fits(@prefixes, assignment) })
+  claim @has_settings_of(old self) and @freed.is_empty()
+  claim if result { @has_assignments(listed) }
+
+  // There are no holds yet, so any time will do.
+  for at, assignment in listed {
+    invariant @has_settings_of(old self) and @freed.is_empty()
+    invariant @has_assignments(listed[..at]) and are_apart(listed[..at])
+
+    made = @assign_exactly(assignment.connection, assignment.ipv4, Moment.epoch()) catch _ {
+      return false
+    }
+
+    if made != assignment { return false }
+  }
+
+  true
+}
+
+// Returns false if the LAN couldn't have all of these beside its assignments.
+fn Lan.load_holds(edit self, listed: [Hold]) -> Bool {
+  proved require @freed.is_empty()
+  claim result
+    == (holds_are_apart(listed) and every hold in listed {
+      was_assignable(@prefixes, hold) and not @assigned.has(hold.address)
+    })
+
+  claim @has_settings_of(old self) and identical(@assigned, old @assigned)
+  claim if result { @has_holds(listed) }
+
+  for at, hold in listed {
+    invariant @has_holds(listed[..at]) and holds_are_apart(listed[..at])
+
+    if @assigned.has(hold.address) or @freed.has(hold.address) { return false }
+    if not @prefixes.is_ipv4_host(hold.address)
+        and @prefixes.encode(hold.connection) != hold.address {
+      return false
+    }
+
+    @freed[hold.address] = hold
+  }
+
+  true
+}
+
+pub proof fn loading_undoes_saving(lan: Lan) {
   claim Lan.from_stand_in(lan.stand_in()) == lan
 
   spec saved = lan.stand_in()
-  prove Prefixes.parse(saved.ipv4_prefix, saved.ipv6_prefix) returns prefixes
-    and prefixes == lan.prefixes
   prove Lan.from_stand_in(saved) is not none
   if Lan.from_stand_in(saved) is some(loaded) { a_file_describes_one_lan(saved, lan, loaded) }
 }
@@ -98,11 +120,14 @@ proof fn a_file_describes_one_lan(saved: SavedLan, a: Lan, b: Lan) {
 
 // The Lan has the file's settings, assignments and holds, and no others.
 spec fn SavedLan.describes(self, lan: Lan) -> Bool {
-  addr.parse_net(@ipv4_prefix) == lan.prefixes.ipv4
-    and addr.parse_net(@ipv6_prefix) == lan.prefixes.ipv6
+  @names(lan.prefixes)
     and @cool_off_seconds == lan.cool_off
     and lan.has_assignments(@assignments)
     and lan.has_holds(@holds)
+}
+
+spec fn SavedLan.names(self, prefixes: Prefixes) -> Bool {
+  addr.parse_net(@ipv4_prefix) == prefixes.ipv4 and addr.parse_net(@ipv6_prefix) == prefixes.ipv6
 }
 
 spec fn Lan.has_assignments(self, listed: [Assignment]) -> Bool {
