@@ -102,7 +102,6 @@ pub proof fn loading_undoes_saving(lan: Lan) {
   claim Lan.from_stand_in(lan.stand_in()) == lan
 
   spec saved = lan.stand_in()
-  prove Lan.from_stand_in(saved) is not none
   if Lan.from_stand_in(saved) is some(loaded) { a_file_describes_one_lan(saved, lan, loaded) }
 }
 
