@@ -2,7 +2,7 @@
 
 A Stet package that assigns addresses to the members of a peering LAN. Each of a member's connections gets an IPv4 address, and an IPv6 address in which anyone can read the member's network number. When a member leaves, its addresses are held back for a cool-off, so that stale routes don't reach a newcomer.
 
-Add it to your program with `stet add DIR ix/peering`, where DIR is this folder.
+Add it to your program with `stet add DIR ix/peering`, where DIR is this folder. The first time, that takes about a minute, since it proves the package's claims.
 
 ```stet
 import ix/peering { Lan, Prefixes }
@@ -74,7 +74,7 @@ These hold for every input, and any series of the calls above on one Lan, with r
 - Once a file's fields have been read, it loads exactly if its settings are valid and it lists each address once, as the LAN would assign it. The Lan then has all that the file lists, and nothing else.
 - The package's own code doesn't panic.
 
-A method that's added to Lan later has to be proved not to change the prefixes or the cool-off, end a connection, or drop a hold.
+A public method that's added to Lan later has to be proved not to change the prefixes or the cool-off, end a connection, or drop a hold.
 
 ### Where the proofs stop
 - They assume std's claims, and go by the times that you pass.
