@@ -66,3 +66,15 @@ expect_ban 'release_early, which nobody may use'
 # This holds only while the call has a `weakens` clause.
 forbid 'other opt-outs'
 expect_ban 'opt-outs. refuses .*release_early'
+
+# The ban that README.md gives, word for word, stops a project's second tool too.
+cp unlimited package.stet
+(echo; sed -n '/^limits/,/^```/p' "$package/README.md" | grep -v '^```') >> package.stet
+write_tool "$release"
+mkdir src/admin
+cp src/main.stet src/admin/
+write_tool ''
+if stet build src/admin/main.stet --dev -o tool; then
+  echo "a second tool was built under the ban, and reassigns a held address: $(./tool)" >&2
+  exit 1
+fi
