@@ -1,6 +1,6 @@
 #!/bin/sh
-# Builds an exchange's tool with this package, and checks that each ban in README.md stops exactly the
-# tools that release an address early.
+# Builds an exchange's tooling with this package, and checks that each ban in README.md stops an early
+# release wherever it's written, and stops nothing else.
 set -e
 
 package=$PWD
@@ -8,73 +8,103 @@ work=$(mktemp -d)
 trap 'rm -rf "$work"' EXIT
 cd "$work"
 
-release='_ = lan.release_early(first.ipv4, now)'
+# The places in a project where the call could be written.
+places='main helper second_tool library'
 
-# Writes a tool that runs the given line between one member's leaving and another's joining. A second
-# argument is its `uses` list.
-write_tool() {
-  cat > src/main.stet <<END
+# Prints a function in which one member leaves and another joins. If its place ($1) is the one that
+# releases, it does that in between.
+handover() {
+  line=
+  if [ "$1" = "$releaser" ]; then line='_ = lan.release_early(first.ipv4, now)'; fi
+  cat <<END
 import ix/peering { Lan, Prefixes }
+$2
 
-fn main() $2 {
-  now = Clock.now()
+pub fn handover() -> Text {
+  now = Moment.epoch()
   var lan = Lan.new(Prefixes.parse("192.0.2.0/24", "2001:db8::/64"), 24h)
   first = lan.assign(64496, now)
   _ = lan.leave(64496, now)
-  $1
-  Console.print("{first.ipv4} {lan.assign(64497, now).ipv4}")
+  $line
+  "{lan.assign(64497, now).ipv4}"
 }
+
 END
 }
 
-expect_output() {
-  stet build src/main.stet --dev -o tool
-  test "$(./tool)" = "$1"
+# Writes the whole project, with an early release in one place ($1), or in none.
+write_project() {
+  releaser=$1
+  handover helper > src/helper.stet
+  {
+    handover main 'import ./helper'
+    echo "fn main() $uses { Console.print(\"{handover()} {helper.handover()}\") }"
+  } > src/main.stet
+  {
+    handover second_tool
+    echo "fn main() $uses { Console.print(handover()) }"
+  } > src/admin/main.stet
+  {
+    handover library
+    echo "export fn run() -> Text $uses { handover() catch _ { \"refused\" } }"
+  } > library.stet
 }
 
-# The tool that releases is refused for the given reason, and the one that doesn't still works.
+build() {
+  case $1 in
+    main | helper) stet build src/main.stet --dev -o tool ;;
+    second_tool) stet build src/admin/main.stet --dev -o tool ;;
+    library) stet build library.stet --lib c --dev -o built ;;
+  esac
+}
+
+# A release in each of the given places ($2) is refused for the given reason ($1). Without one, they
+# all still build.
 expect_ban() {
-  write_tool "$release" "$2"
-  if stet build src/main.stet --dev -o tool 2> refusal; then
-    echo "a tool that makes the banned call was built, and not refused with: $1" >&2
-    exit 1
-  fi
-  grep "$1" refusal
+  for place in $2; do
+    write_project "$place"
+    if build "$place" 2> refusal; then
+      echo "an early release in $place was built, and not refused with: $1" >&2
+      missed=yes
+    else
+      grep "$1" refusal
+    fi
 
-  write_tool '' "$2"
-  expect_output '192.0.2.1 192.0.2.2'
+    write_project none
+    build "$place"
+  done
+
+  build main
+  test "$(./tool)" = '192.0.2.2 192.0.2.2'
 }
 
-forbid() {
-  cp unlimited package.stet
-  printf '\nlimits src/main.stet\n  nobody may use %s\n' "$1" >> package.stet
-}
+# Makes the project's limits the block that's on standard input.
+limit() { { cat unlimited; echo; cat; } > package.stet; }
 
-mkdir src
+readme_ban() { sed -n '/^limits/,/^```/p' "$package/README.md" | grep -v '^```'; }
+
+uses=
+missed=
+mkdir -p src/admin
 cp "$package/package.stet" .
-write_tool "$release"
+write_project main
 stet add "$package" ix/peering
 cp package.stet unlimited
-expect_output '192.0.2.1 192.0.2.1'
+
+# With no ban, the newcomer gets the released address.
+build main
+test "$(./tool)" = '192.0.2.1 192.0.2.2'
 
 # This holds only while the call is `restricted`.
-expect_ban 'missing-uses: .*release_early' 'uses Clock, Console, Log'
+uses='uses Console, Log'
+expect_ban 'missing-uses: .*release_early' "$places"
+uses=
 
-forbid ix/peering/lan.Lan.release_early
-expect_ban 'release_early, which nobody may use'
+readme_ban | limit
+expect_ban 'release_early, which nobody may use' "$places"
 
 # This holds only while the call has a `weakens` clause.
-forbid 'other opt-outs'
-expect_ban 'opt-outs. refuses .*release_early'
+readme_ban | sed 's/may use .*/may use other opt-outs/' | limit
+expect_ban 'opt-outs. refuses .*release_early' "$places"
 
-# The ban that README.md gives, word for word, stops a project's second tool too.
-cp unlimited package.stet
-(echo; sed -n '/^limits/,/^```/p' "$package/README.md" | grep -v '^```') >> package.stet
-write_tool "$release"
-mkdir src/admin
-cp src/main.stet src/admin/
-write_tool ''
-if stet build src/admin/main.stet --dev -o tool; then
-  echo "a second tool was built under the ban, and reassigns a held address: $(./tool)" >&2
-  exit 1
-fi
+test -z "$missed"
