@@ -49,14 +49,18 @@ A change that isn't allowed fails with a `Refusal`, which says why. `assign`, `l
 Keep a LAN between runs with `json.encode(lan)` and `json.decode<Lan>(text)`, and save it before you tell a member its addresses. A Lan is a plain value, so two copies of one know nothing of each other's assignments.
 
 ## Banning early release
-To keep `release_early` out of your tooling, put this in its package.stet. A program that makes the call then doesn't build.
+To keep `release_early` out of your tooling, put this in its package.stet. No program or library in that project then builds if it makes the call.
 
 ```
-limits src/main.stet
+limits
   nobody may use ix/peering/lan.Lan.release_early
 ```
 
-The call is marked, so `nobody may use other opt-outs` bans it too, and so does a function's `uses` list that leaves it out.
+The call is marked, so `nobody may use other opt-outs` bans it too.
+
+Leave the path off `limits`, since a `nobody` line only binds the programs that its block covers. If your programs need a block each, put `only deps/ix.peering may use ix/peering/lan.Lan.release_early` in one of them. That binds every program in the project, though not a library or a web page.
+
+A function's `uses` list isn't a ban. It has to name the call if its own module makes it, but not if another module does.
 
 The package trusts the times that you pass and the JSON that you load, so the ban doesn't stop a tool that gives a false time or edits the saved holds.
 
@@ -86,4 +90,4 @@ A public method that's added to Lan later has to be proved not to change the pre
 - The saved file's layout, and that a file is refused if it's cut short or has lost a field.
 - The order of `assignments`, before and after a restart, and of what `leave` returns.
 - The text of each message, and which reason is given for a refusal, except by `assign`.
-- Each ban stops a build (test/ban.sh).
+- Each ban stops a build, wherever in the project the call is written (test/ban.sh).

@@ -65,10 +65,9 @@ expect_ban() {
     write_project "$place"
     if build "$place" 2> refusal; then
       echo "an early release in $place was built, and not refused with: $1" >&2
-      missed=yes
-    else
-      grep "$1" refusal
+      exit 1
     fi
+    grep "$1" refusal
 
     write_project none
     build "$place"
@@ -84,7 +83,6 @@ limit() { { cat unlimited; echo; cat; } > package.stet; }
 readme_ban() { sed -n '/^limits/,/^```/p' "$package/README.md" | grep -v '^```'; }
 
 uses=
-missed=
 mkdir -p src/admin
 cp "$package/package.stet" .
 write_project main
@@ -95,9 +93,10 @@ cp package.stet unlimited
 build main
 test "$(./tool)" = '192.0.2.1 192.0.2.2'
 
-# This holds only while the call is `restricted`.
+# This holds only while the call is `restricted`. A list doesn't see another module's call, so
+# README.md doesn't offer it as a ban.
 uses='uses Console, Log'
-expect_ban 'missing-uses: .*release_early' "$places"
+expect_ban 'missing-uses: .*release_early' 'main second_tool library'
 uses=
 
 readme_ban | limit
@@ -107,4 +106,12 @@ expect_ban 'release_early, which nobody may use' "$places"
 readme_ban | sed 's/may use .*/may use other opt-outs/' | limit
 expect_ban 'opt-outs. refuses .*release_early' "$places"
 
-test -z "$missed"
+# Programs that have a block each are all bound by an `only` line in one.
+limit <<END
+limits src/main.stet
+  $(grep -o 'only deps/[^`]*' "$package/README.md")
+
+limits src/admin/main.stet
+  may read data
+END
+expect_ban 'release_early, which only deps/ix.peering may use' 'main helper second_tool'
