@@ -71,7 +71,7 @@ These hold for every input, and any series of the calls above on one Lan, with r
 - A freed address isn't reassigned before its cool-off ends, unless that very address was released by `release_early`.
 - Every assigned address is inside its prefix, and isn't the prefix's first address or the IPv4 broadcast address.
 - `assign` succeeds whenever an IPv4 address and one of the member's indexes are free, and takes the lowest of each. `assign_exactly` succeeds whenever both addresses are free and are for members. A refused call changes nothing.
-- `leave`, `disconnect` and `release_early` return what they ended, and leave every other address alone.
+- `leave`, `disconnect` and `release_early` return what they ended, once each, and leave every other address alone.
 - `status` tells the truth about any address. `assignments` lists each assignment once, and `holds` lists just the holds that haven't ended, in order of address. `end_of` is the time of freeing plus the cool-off, or the last Moment if that's sooner.
 - `Prefixes.parse` accepts exactly a well-formed IPv4 prefix of /30 or wider with an IPv6 one of /72 or wider.
 - Any Lan that's saved loads again, with the same prefixes, cool-off, assignments and holds.

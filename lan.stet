@@ -222,7 +222,7 @@ pub fn Lan.leave(edit self, number: NetworkNumber, now: Moment) -> List<Assignme
   claim succeeds == (old self).is_member(number)
   claim if succeeds { @only_freed(old self, number, none, now) } else { identical(self, old self) }
   claim if succeeds {
-    every assignment: Assignment {
+    are_apart(result) and every assignment: Assignment {
       result.has(assignment)
         == ((old @assigned).get(assignment.ipv4) == assignment
           and assignment.connection.number == number)
