@@ -84,7 +84,7 @@ A public method that's added to Lan later has to be proved not to change the pre
 - They assume std's claims, and go by the times that you pass.
 - A restart is proved in two halves: a Lan converts to the record that's saved and back, and that record reads back from its JSON. That `json.encode(lan)` and `json.decode<Lan>` put those halves together is only tested. Storing the text is up to you.
 - They can't tell a file that was edited within the rules, or an old one, from the latest.
-- The rule for later methods covers those that edit a Lan in place. That no other function makes or edits one, apart from `Lan.new` and the loader, is only tested (test/new_calls.sh).
+- The rule for later methods covers those that edit a Lan in place. That no other function returns or edits one, apart from `Lan.new` and the loader, is only tested. So is that each method that the rule excepts is among the calls above (test/new_calls.sh).
 
 ## What's only tested
 - The saved file's layout, and that a file is refused if it's cut short or has lost a field.
