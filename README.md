@@ -25,7 +25,7 @@ fn main() {
 demo/main.stet is a longer program, with an urgent reconnection.
 
 ## Addresses
-A `Connection` is a 32-bit network number and an index from 1 to 9999, which tells a member's routers apart. The last group of its IPv6 address is the index, and the three before it are the number, all in decimal digits, as in RFC 5963. So AS4200012345's second connection is `2001:db8::42:1:2345:2`. That takes a /72 or a wider prefix.
+A `Connection` is a 32-bit network number and an index from 1 to 9999, which tells a member's routers apart. The last group of its IPv6 address is the index, and the three before it are the number, all in decimal digits, as in RFC 5963. So AS4200012345's second connection is `2001:db8::42:1:2345:2`. That takes a /72 or a wider prefix. One that's longer than /64 shares the first of those groups, whose last two digits are then the number's: under `2001:db8:0:0:100::/72`, AS64496 is `2001:db8::100:6:4496:1`.
 
 Its IPv4 address is any in the prefix but the first and the last, which takes a /30 or wider. Addresses are std's `addr.Addr`, which `addr.parse` reads from text.
 

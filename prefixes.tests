@@ -13,6 +13,13 @@ test "the largest connection fits the longest prefix" {
   expect prefixes.decode(address) == connection(4_294_967_295, 9999)
 }
 
+test "a prefix longer than /64 shares a group with the number" {
+  prefixes = Prefixes.parse("192.0.2.0/24", "2001:db8:0:0:100::/72")
+  expect prefixes.encode(connection(64496, 1)) == ip("2001:db8::100:6:4496:1")
+  expect prefixes.decode(ip("2001:db8::100:6:4496:1")) == connection(64496, 1)
+  expect prefixes.decode(ip("2001:db8::6:4496:1")) is none
+}
+
 test "an address that encode doesn't make belongs to nobody" {
   prefixes = Prefixes.parse("0.0.0.0/0", each("2001:db8::/48", "2001:db8::/64", "::/0"))
   text = each("2001:db8::", "2001:db8:0:1:0:6:4496:1", "2001:db9::6:4496:1", "0.0.0.1", "::a")
