@@ -46,7 +46,9 @@ Its IPv4 address is any in the prefix but the first and the last, which takes a 
 
 A change that isn't allowed fails with a `Refusal`, which says why. `assign`, `leave` and `disconnect` take time in proportion to the number of addresses in use, which is a few milliseconds on a full /16.
 
-Keep a LAN between runs with `json.encode(lan)` and `json.decode<Lan>(text)`, and save it before you tell a member its addresses. A Lan is a plain value, so two copies of one know nothing of each other's assignments.
+Keep a LAN between runs with `json.encode(lan)` and `json.decode<Lan>(text)`, and save it before you tell a member its addresses. A Lan is a plain value, so two copies of one give out the same addresses: let only one tool at a time load, change and save the file. `json.decode` skips a field that the package doesn't know, and the next save loses it. To refuse such a file, load it with `json.decode_saved<Lan>`.
+
+To widen the IPv4 prefix or change the cool-off, edit the saved file. The new cool-off then applies to the holds that are in it. Don't enter the members into a new Lan, which would have none of the holds.
 
 ## Banning early release
 To keep `release_early` out of your tooling, put this in its package.stet. No program or library in that project then builds if it makes the call.
@@ -62,7 +64,7 @@ Leave the path off `limits`, since a `nobody` line only binds the programs that 
 
 A function's `uses` list isn't a ban. It has to name the call if its own module makes it, but not if another module does.
 
-The package trusts the times that you pass and the JSON that you load, so the ban doesn't stop a tool that gives a false time or edits the saved holds.
+The package trusts the times that you pass and the JSON that you load, so the ban doesn't stop a tool that gives a false time, edits the saved file or starts a new Lan. A wrong clock does the same harm: one that's behind when a member leaves, or ahead when another joins, shortens the cool-off by as much.
 
 ## What's proved
 These hold for every input, and any series of the calls above on one Lan, with restarts between them.
@@ -87,7 +89,7 @@ A public method that's added to Lan later has to be proved not to change the pre
 - The rule for later methods covers those that edit a Lan in place. That no other function returns or edits one, apart from `Lan.new` and the loader, is only tested. So is that each method that the rule excepts is among the calls above (test/new_calls.sh).
 
 ## What's only tested
-- The saved file's layout, and that a file is refused if it's cut short or has lost a field.
+- The saved file's layout, that a file is refused if it's cut short or has lost a field, and what becomes of an unknown field.
 - The order of `assignments`, before and after a restart, and of what `leave` returns.
 - The text of each message, and which reason is given for a refusal, except by `assign`.
 - Each ban stops a build, wherever in the project the call is written (test/ban.sh).

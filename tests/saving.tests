@@ -113,6 +113,20 @@ test "a file that has lost any field is refused" {
   expect json.decode<Lan>(damaged) fails json.Error { cause: :missing, .. }
 }
 
+test "a field that the package doesn't know is lost by decode, and refused by decode_saved" {
+  name = each(`"holds":`, `"ipv4":`, `"freed_at":`)
+  noted = saved.replace(name, `"note":"rack 4",` + name)
+  expect json.encode(json.decode<Lan>(noted)) == saved
+  expect json.decode_saved<Lan>(noted) fails json.Error { .. }
+  expect json.encode(json.decode_saved<Lan>(saved)) == saved
+}
+
+test "a file whose prefix is widened or whose cool-off is changed keeps its holds" {
+  var lan = json.decode<Lan>(saved.replace("/30", "/29").replace("3600", "7200"))
+  expect lan.holds(start).map(hold => lan.end_of(hold)) == [start + 2h, start + 2h]
+  expect "{lan.assign(64498, start + 1h).ipv4}" == "192.0.2.3"
+}
+
 test "a file can't empty a list by a null or by naming it again" {
   list = each(`"assignments":`, `"holds":`)
   damaged = each(saved.replace(list, list + `null,"other":`), saved.replace("]}", "],{list}[]}"))
