@@ -88,6 +88,59 @@ pub fn a_freed_address_rests(edit lan: Lan, address: Addr, ending: Step, steps: 
   }
 }
 
+// Returns the time of the step that ends the connection to which `making` gave the address.
+pub fn a_connection_never_ends_before_it_was_made(
+  edit lan: Lan,
+  address: Addr,
+  making: Step,
+  steps: [Step],
+) -> Moment? {
+  proved require lan.owner(address) is none
+  claim if result is some(ended_at) { ended_at >= making.now }
+
+  perform(edit lan, making)
+  owner = try lan.owner(address)
+  for step in steps {
+    invariant lan.owner(address) == owner
+
+    perform(edit lan, step)
+    if lan.owner(address) != owner { return step.now }
+  }
+
+  none
+}
+
+// However far back a clock goes, an address that was given out goes to nobody else for a whole
+// cool-off, unless it's released. Returns the connection to which `making` gave it.
+pub fn a_slow_clock_hands_no_new_address_on(
+  edit lan: Lan,
+  address: Addr,
+  making: Step,
+  steps: [Step],
+) -> Connection? {
+  proved require lan.owner(address) is none
+  proved require every step in steps {
+    step.now.micros() < making.now.micros() + lan.cool_off.micros()
+      and step.call != :release_early(address)
+  }
+
+  claim if result is some(owner) { lan.owner(address) is none or lan.owner(address) == owner }
+
+  perform(edit lan, making)
+  owner = try lan.owner(address)
+  for step in steps {
+    invariant lan.cool_off == old lan.cool_off
+    invariant lan.owner(address) == owner
+      or (lan.owner(address) is none
+        and lan.freed_at(address) is some(freed_at)
+        and freed_at >= making.now)
+
+    perform(edit lan, step)
+  }
+
+  owner
+}
+
 pub proof fn an_assigned_address_is_inside_its_prefix(lan: Lan, address: Addr) {
   require lan.owner(address) is not none
 

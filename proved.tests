@@ -1,4 +1,4 @@
-import ./helpers { cool_off, lan_of, start }
+import ./helpers { connection, cool_off, ip, lan_of, start }
 
 // A law whose conditions could never be met would be proved too, so this meets them.
 test "the laws apply to a real history" {
@@ -13,4 +13,24 @@ test "the laws apply to a real history" {
 
   a_freed_address_rests(edit lan, address, Step { call: :leave(64496), now: start }, steps)
   expect lan.owner(address) is none and lan.assignments().size == 1
+}
+
+test "the laws about a wrong clock apply to a real history" {
+  address = ip(each("192.0.2.1", "2001:db8::6:4496:1"))
+  making = Step { call: :assign(64496), now: start }
+  ending = each(Call.leave(64496), Call.disconnect(connection(64496, 1)))
+  steps = [
+    Step { call: :restart, now: start },
+    Step { call: ending, now: Moment.epoch() },
+    Step { call: :assign(64497), now: start + 1h },
+    Step { call: ending, now: start + 2h },
+  ]
+
+  var lan = lan_of("192.0.2.0/30")
+  expect a_connection_never_ends_before_it_was_made(edit lan, address, making, steps) == start + 2h
+
+  lan = lan_of("192.0.2.0/30")
+  expect a_slow_clock_hands_no_new_address_on(edit lan, address, making, steps)
+    == connection(64496, 1)
+  expect lan.owner(address) is none
 }

@@ -33,6 +33,7 @@ data Tenancy {
   address: Text,
   member: Member,
   index: Int,
+  made: Int,
   ended: Int? = none,
   is_superseded: Bool = false,
 }
@@ -64,7 +65,7 @@ fn Model.connect(edit self, member: Member, index: Int, last_byte: Int) -> Bool 
   if last_byte is not 1..=6 or not addresses.all(address => @is_free(address)) { return false }
   for address in addresses {
     @supersede(address)
-    @tenancies.push(Tenancy { address, member, index })
+    @tenancies.push(Tenancy { address, member, index, made: @hour })
   }
 
   true
@@ -81,6 +82,8 @@ fn Model.assign(edit self, member: Member) -> Bool {
 }
 
 fn Model.end(edit self, matches: fn(Tenancy) -> Bool) -> Bool {
+  if @tenancies.any(t => t.ended is none and matches(t) and @hour < t.made) { return false }
+
   var has_ended = false
   for edit tenancy in @tenancies {
     if tenancy.ended is none and matches(tenancy) {
