@@ -4,7 +4,6 @@
 - **Does the cool-off also bind the member who left?** The spec's reason is about newcomers, but its rule has no exception. So it does: a member who returns early gets a new index and another IPv4 address, unless an operator releases the old ones.
 - **Which digit groups?** The spec gives no layout. This is the decimal one of RFC 5963, section 3, in which network 64496 with index 1 is `2001:db8::6:4496:1`. The index is in decimal digits too, so it runs from 1 to 9999.
 - **Is the last IPv4 address usable?** The spec only reserves the first. The last is the broadcast address, so it's never assigned either.
-- **Should the cool-off survive a wrong clock?** The spec doesn't say where the time comes from, so each call's is believed. A member who joins in 2027 and leaves while the clock reads 1970 has its addresses given out as soon as the clock is right, even under the ban. A Lan could instead save the latest time that it has seen, and refuse an earlier leaving. That would catch a clock that resets, but not one that's ahead, and one call from the future would then block every leaving.
 - **Should a call widen the prefix or change the cool-off?** The spec has none, so an operator edits the saved file, which no ban sees. A call could keep the holds, and be marked if it shortens them.
 - **Who keeps two tools from assigning at once?** The spec asks for no storage, so the caller does. Two tools that load the same file give the same address to different members, and an old file forgets the newer assignments and holds. The package could instead keep the file and lock it, which needs a grant from each user.
 
@@ -16,13 +15,16 @@
 5. If my exchange bans the marked call, tooling that uses it doesn't build.
 6. I'm not turned away while the LAN has addresses for me, and a refused call changes nothing.
 7. A restart forgets neither my addresses nor any hold, and a file that has lost either list doesn't load.
+8. My connection never ends at a time earlier than the one at which it was made, with or without restarts in between.
+9. A refused leaving changes nothing: I keep every address, and nothing new is held.
+10. A leaving that isn't too early for any of my connections is accepted, whatever times other calls were given.
 
 ## Other rules
 - A cool-off runs from the time passed to `leave` or `disconnect`, and the address is free at the very moment that it ends.
 - A cool-off may be zero, but not negative. No call changes it once the LAN is made.
 - If the clock goes back, a hold that had ended applies again, unless its address has been assigned since.
 - An ended hold stays in the saved JSON until its address is assigned again.
-- A saved file has to have every field, and only once.
+- A saved file has to have every field but an assignment's `made_at`, and none twice. A `made_at` that isn't a time, even a null, is refused.
 - Releasing one of a connection's addresses leaves the other held. A released address is free for any member, and isn't kept for the one who had it.
 - Releasing an address that isn't held is refused, even if its hold has just ended. So is the leaving of a network that has no connections.
 - Every 32-bit network number is accepted, including 0 and the private and reserved ones.

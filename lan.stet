@@ -9,6 +9,13 @@ import ./prefixes { Prefixes, decode_undoes_encode, prefix_reads_back }
 // The two addresses of one connection.
 pub data Assignment { connection: Connection, ipv4: Addr, ipv6: Addr }
 
+// An assignment, and when it was made. The time is none if it came from a file that didn't have it.
+internal data Entry { connection: Connection, ipv4: Addr, ipv6: Addr, made_at: Moment? }
+
+fn Entry.assignment(self) -> Assignment {
+  Assignment { connection: @connection, ipv4: @ipv4, ipv6: @ipv6 }
+}
+
 // An address that a connection has given up.
 pub data Hold { address: Addr, connection: Connection, freed_at: Moment }
 
@@ -16,21 +23,21 @@ pub type Lan {
   pub readonly prefixes: Prefixes,
   pub readonly cool_off: Duration,
 
-  // Each assignment is here twice, once under each of its addresses.
-  assigned: Map<Addr, Assignment>,
+  // Each entry is here twice, once under each of its addresses.
+  assigned: Map<Addr, Entry>,
 
   // A hold stays here after it ends, until its address is assigned again. If ended holds were swept
   // out, one call with a clock that's far ahead would erase them all.
   freed: Map<Addr, Hold>,
 }
   claim @cool_off >= 0s
-  claim every address, assignment in @assigned {
-    (address == assignment.ipv4 or address == assignment.ipv6)
-      and @assigned.get(assignment.ipv4) == assignment
-      and @assigned.get(assignment.ipv6) == assignment
+  claim every address, entry in @assigned {
+    (address == entry.ipv4 or address == entry.ipv6)
+      and @assigned.get(entry.ipv4) == entry
+      and @assigned.get(entry.ipv6) == entry
   }
 
-  claim every _, assignment in @assigned { fits(@prefixes, assignment) }
+  claim every _, entry in @assigned { fits(@prefixes, entry) }
   claim every address, hold in @freed { hold.address == address and not @assigned.has(address) }
   claim every _, hold in @freed { was_assignable(@prefixes, hold) }
 
@@ -42,9 +49,8 @@ pub type Lan {
     @keeps_holds_of(old self)
   }
 
-spec fn fits(prefixes: Prefixes, assignment: Assignment) -> Bool {
-  prefixes.is_ipv4_host(assignment.ipv4)
-    and assignment.ipv6 == prefixes.encode(assignment.connection)
+spec fn fits(prefixes: Prefixes, entry: Entry) -> Bool {
+  prefixes.is_ipv4_host(entry.ipv4) and entry.ipv6 == prefixes.encode(entry.connection)
 }
 
 spec fn was_assignable(prefixes: Prefixes, hold: Hold) -> Bool {
@@ -64,6 +70,7 @@ pub type Refusal =
   | not_a_member(NetworkNumber)
   | not_connected(Connection)
   | not_held(Addr)
+  | too_early(connection: Connection, made_at: Moment)
 
 Refusal is Shown {
   fn text(self) -> Text {
@@ -76,6 +83,7 @@ Refusal is Shown {
       :not_a_member(number) => "AS{number} has no addresses"
       :not_connected(connection) => "AS{connection.number} has no connection {connection.index}"
       :not_held(address) => "{address} isn't being held"
+      :too_early(connection, made_at) => "AS{connection.number}'s connection {connection.index} can't end before {made_at}, when it was made"
     }
   }
 }
@@ -107,12 +115,12 @@ pub fn Lan.owner(self, address: Addr) -> Connection? { @assigned.get(address)?.c
 pub fn Lan.is_member(self, number: NetworkNumber) -> Bool {
   claim result == any address: Addr { @is_owned_by(address, number, none) }
 
-  @assigned.any((_, assignment) => assignment.connection.number == number)
+  @assigned.any((_, entry) => entry.connection.number == number)
 }
 
 pub fn Lan.status(self, address: Addr, now: Moment) -> Status {
   claim match result {
-    :assigned(assignment) => @assigned.get(address) == assignment
+    :assigned(assignment) => @assignment_of(address) == assignment
     :held(hold) => @is_holding(hold, now) and hold.address == address
     :free => @is_free(address, now) and is_for_members(@prefixes, address)
     :unassignable => @is_free(address, now) and not is_for_members(@prefixes, address)
@@ -124,7 +132,7 @@ pub fn Lan.status(self, address: Addr, now: Moment) -> Status {
     decode_undoes_encode(@prefixes, connection)
   }
 
-  if @assigned.get(address) is some(assignment) { return :assigned(assignment) }
+  if @assigned.get(address) is some(entry) { return :assigned(entry.assignment()) }
   if @hold_on(address, now) is some(hold) { return :held(hold) }
   if @prefixes.is_ipv4_host(address) or @prefixes.decode(address) is not none { return :free }
   :unassignable
@@ -134,12 +142,24 @@ pub fn Lan.status(self, address: Addr, now: Moment) -> Status {
 pub fn Lan.assignments(self) -> List<Assignment> {
   claim @has_assignments(result) and are_apart(result)
 
-  // Each assignment has just one entry under an IPv4 address.
-  prove every address, assignment in @assigned {
-    (address is :v4(_)) == (address == assignment.ipv4)
-  }
+  // Each entry is under just one IPv4 address.
+  prove every address, entry in @assigned { (address is :v4(_)) == (address == entry.ipv4) }
 
-  @assigned.filter_map((address, assignment) => if address is :v4(_) { assignment } else { none })
+  @assigned.filter_map((address, entry) => if address is :v4(_) {
+    entry.assignment()
+  } else {
+    none
+  })
+}
+
+// The same, with their times. `assignments` doesn't call this, since a second list doubles its
+// time.
+fn Lan.entries(self) -> List<Entry> {
+  claim @has_entries(result) and entries_are_apart(result)
+
+  prove every address, entry in @assigned { (address is :v4(_)) == (address == entry.ipv4) }
+
+  @assigned.filter_map((address, entry) => if address is :v4(_) { entry } else { none })
 }
 
 // Returns the holds that haven't ended, in order of address.
@@ -211,43 +231,50 @@ pub fn Lan.assign_exactly(edit self, connection: Connection, ipv4: Addr, now: Mo
 
   _ = @freed.swap_remove(ipv4)
   _ = @freed.swap_remove(ipv6)
-  assignment = Assignment { connection, ipv4, ipv6 }
-  @assigned[ipv4] = assignment
-  @assigned[ipv6] = assignment
-  assignment
+  entry = Entry { connection, ipv4, ipv6, made_at: now }
+  @assigned[ipv4] = entry
+  @assigned[ipv6] = entry
+  entry.assignment()
 }
 
 // Ends all of a member's connections, starts the cool-off of their addresses, and returns them.
+// If any of them was made after `now`, it ends none.
 pub fn Lan.leave(edit self, number: NetworkNumber, now: Moment) -> List<Assignment> fails Refusal {
-  claim succeeds == (old self).is_member(number)
+  claim succeeds == ((old self).is_member(number) and (old self).were_made_by(number, none, now))
+  claim if fails :too_early(named, made_at) { (old self).is_newest(number, named, made_at) }
   claim if succeeds { @only_freed(old self, number, none, now) } else { identical(self, old self) }
   claim if succeeds {
     are_apart(result) and every assignment: Assignment {
       result.has(assignment)
-        == ((old @assigned).get(assignment.ipv4) == assignment
+        == ((old self).assignment_of(assignment.ipv4) == assignment
           and assignment.connection.number == number)
     }
   }
 
   if not @is_member(number) { fail :not_a_member(number) }
-  ending = @assignments().filter(assignment => assignment.connection.number == number)
+  ending = @entries().filter(entry => entry.connection.number == number)
+  if too_early(ending, now) is some(refusal) { fail refusal }
   @free(number, none, now)
-  ending
+  ending.map(entry => entry.assignment())
 }
 
-// Ends one connection, starts the cool-off of its addresses, and returns them.
+// Ends one connection, starts the cool-off of its addresses, and returns them. It's refused if the
+// connection was made after `now`.
 pub fn Lan.disconnect(edit self, connection: Connection, now: Moment) -> Assignment fails Refusal {
-  claim succeeds == ((old self).owner(@prefixes.encode(connection)) is not none)
+  claim succeeds
+    == ((old self).owner(@prefixes.encode(connection)) is not none
+      and (old self).were_made_by(connection.number, connection.index, now))
   claim if succeeds {
-    (old @assigned).get(@prefixes.encode(connection)) == result
+    (old self).assignment_of(@prefixes.encode(connection)) == result
       and @only_freed(old self, connection.number, connection.index, now)
   } else {
     identical(self, old self)
   }
 
   ending = @assigned.get(@prefixes.encode(connection)) else fail :not_connected(connection)
+  if too_early([ending], now) is some(refusal) { fail refusal }
   @free(connection.number, connection.index, now)
-  ending
+  ending.assignment()
 }
 
 // Ends the hold on one address, for an urgent reconnection, and returns the hold. The connection's
@@ -267,11 +294,19 @@ pub restricted fn Lan.release_early(edit self, address: Addr, now: Moment) -> Ho
   hold
 }
 
+// Returns a refusal if any of these was made after `now`. It names the one that was made last, and
+// the lowest index on a tie.
+fn too_early(ending: [Entry], now: Moment) -> Refusal? {
+  dated = ending.filter_map(entry => (entry.connection, try entry.made_at))
+  (newest, made_at) = try dated.max_by(((connection, time)) => (time, -connection.index))
+  if now < made_at { :too_early(newest, made_at) } else { none }
+}
+
 // Frees the member's connection with this index, or with no index, all of its connections.
 fn Lan.free(edit self, number: NetworkNumber, index: Index?, now: Moment) {
   claim @only_freed(old self, number, index, now)
 
-  for address, assignment in @assigned {
+  for address, entry in @assigned {
     invariant every other: Addr {
       if not _rest.has(other)
           and @assigned.get(other) is some(done)
@@ -282,12 +317,12 @@ fn Lan.free(edit self, number: NetworkNumber, index: Index?, now: Moment) {
       }
     }
 
-    if is_selected(assignment.connection, number, index) {
-      @freed[address] = Hold { address, connection: assignment.connection, freed_at: now }
+    if is_selected(entry.connection, number, index) {
+      @freed[address] = Hold { address, connection: entry.connection, freed_at: now }
     }
   }
 
-  @assigned.retain((_, assignment) => not is_selected(assignment.connection, number, index))
+  @assigned.retain((_, entry) => not is_selected(entry.connection, number, index))
 }
 
 fn is_selected(connection: Connection, number: NetworkNumber, index: Index?) -> Bool {
@@ -342,6 +377,14 @@ fn Lan.lowest_free_connection(self, number: NetworkNumber, now: Moment) -> Conne
 }
 
 // The terms that the claims above use.
+
+spec fn Lan.assignment_of(self, address: Addr) -> Assignment? {
+  entry = try @assigned.get(address)
+  Assignment { connection: entry.connection, ipv4: entry.ipv4, ipv6: entry.ipv6 }
+}
+
+// When the connection that has this address was made, if that's known.
+pub spec fn Lan.made_at(self, address: Addr) -> Moment? { (try @assigned.get(address)).made_at }
 
 // When an address was given up, unless it has been assigned or released since.
 pub spec fn Lan.freed_at(self, address: Addr) -> Moment? { @freed.get(address)?.freed_at }
@@ -411,7 +454,7 @@ spec fn Lan.has_settings_of(self, other: Lan) -> Bool {
 }
 
 spec fn Lan.keeps_owners_of(self, before: Lan) -> Bool {
-  every address, assignment in before.assigned { @assigned.get(address) == assignment }
+  every address, entry in before.assigned { @assigned.get(address) == entry }
 }
 
 spec fn Lan.keeps_holds_of(self, before: Lan) -> Bool {
@@ -423,11 +466,12 @@ spec fn Lan.agrees_on(self, other: Lan, address: Addr) -> Bool {
     and @freed.get(address) == other.freed.get(address)
 }
 
-// Both addresses were free and now belong to the connection, and nothing else has changed.
+// Both addresses were free and belong to the connection from now on, and nothing else has changed.
 spec fn Lan.only_added(self, before: Lan, added: Assignment, now: Moment) -> Bool {
-  @has_settings_of(before) and fits(@prefixes, added) and every address: Addr {
+  entry = Entry { connection: added.connection, ipv4: added.ipv4, ipv6: added.ipv6, made_at: now }
+  @has_settings_of(before) and fits(@prefixes, entry) and every address: Addr {
     if address == added.ipv4 or address == added.ipv6 {
-      before.is_free(address, now) and @assigned.get(address) == added
+      before.is_free(address, now) and @assigned.get(address) == entry
     } else {
       @agrees_on(before, address)
     }
@@ -438,6 +482,26 @@ spec fn Lan.is_owned_by(self, address: Addr, number: NetworkNumber, index: Index
   @owner(address) is some(owner)
     and owner.number == number
     and (index is none or index == owner.index)
+}
+
+// None of those connections is known to have been made after `now`.
+spec fn Lan.were_made_by(self, number: NetworkNumber, index: Index?, now: Moment) -> Bool {
+  every address: Addr {
+    if @is_owned_by(address, number, index) and @made_at(address) is some(made_at) {
+      made_at <= now
+    }
+  }
+}
+
+// It's the member's connection with the latest time, and the lowest index on a tie.
+spec fn Lan.is_newest(self, number: NetworkNumber, named: Connection, made_at: Moment) -> Bool {
+  named.number == number
+    and @made_at(@prefixes.encode(named)) == made_at
+    and every _, other in @assigned {
+      if other.connection.number == number and other.made_at is some(time) {
+        time < made_at or (time == made_at and other.connection.index >= named.index)
+      }
+    }
 }
 
 // The addresses of those connections are held from now on, and nothing else has changed.

@@ -20,26 +20,29 @@ pub type Call =
 // The times of a list of steps needn't be in order.
 pub data Step { call: Call, now: Moment }
 
-// A refused step changes nothing, and the history goes on.
-fn perform(edit lan: Lan, step: Step) {
-  match step.call {
-    :assign(number) => _ = lan.assign(number, step.now) catch _ { return }
-    :assign_exactly(connection, ipv4) => _ = lan.assign_exactly(
-      connection, ipv4, step.now,
-    ) catch _ {
-      return
+// Returns false if the step is refused. That changes nothing, and the history goes on.
+fn perform(edit lan: Lan, step: Step) -> Bool {
+  {
+    match step.call {
+      :assign(number) => _ = lan.assign(number, step.now)
+      :assign_exactly(connection, ipv4) => _ = lan.assign_exactly(connection, ipv4, step.now)
+      :leave(number) => _ = lan.leave(number, step.now)
+      :disconnect(connection) => _ = lan.disconnect(connection, step.now)
+      :release_early(address) => _ = lan.release_early(address, step.now)
+      :restart => restart(edit lan)
     }
-    :leave(number) => _ = lan.leave(number, step.now) catch _ { return }
-    :disconnect(connection) => _ = lan.disconnect(connection, step.now) catch _ { return }
-    :release_early(address) => _ = lan.release_early(address, step.now) catch _ { return }
-    :restart => restart(edit lan)
+  } catch _ {
+    return false
   }
+
+  true
 }
 
 fn restart(edit lan: Lan) {
   claim never panics
   claim lan.cool_off == old lan.cool_off and every address: Addr {
     lan.owner(address) == (old lan).owner(address)
+      and lan.made_at(address) == (old lan).made_at(address)
       and lan.freed_at(address) == (old lan).freed_at(address)
   }
 
@@ -56,36 +59,40 @@ spec fn ends(call: Call, connection: Connection) -> Bool {
   call == :leave(connection.number) or call == :disconnect(connection)
 }
 
-// Whatever else happens, an address stays with its connection until that ends.
+// Whatever else happens, an address stays with its connection until that ends, and so does the time
+// at which that was made.
 pub fn an_address_is_kept(edit lan: Lan, address: Addr, owner: Connection, steps: [Step]) {
   proved require lan.owner(address) == owner
   proved require every step in steps { not ends(step.call, owner) }
-  claim lan.owner(address) == owner
+  claim lan.owner(address) == owner and lan.made_at(address) == (old lan).made_at(address)
 
   for step in steps {
-    invariant lan.owner(address) == owner
+    invariant lan.owner(address) == owner and lan.made_at(address) == (old lan).made_at(address)
 
-    perform(edit lan, step)
+    _ = perform(edit lan, step)
   }
 }
 
 // Once a connection ends, nobody gets its address during the cool-off, unless it's released.
-pub fn a_freed_address_rests(edit lan: Lan, address: Addr, ending: Step, steps: [Step]) {
+// Returns whether the ending was accepted.
+pub fn a_freed_address_rests(edit lan: Lan, address: Addr, ending: Step, steps: [Step]) -> Bool {
   proved require lan.owner(address) is some(owner) and ends(ending.call, owner)
   proved require every step in steps {
     step.now.micros() < ending.now.micros() + lan.cool_off.micros()
       and step.call != :release_early(address)
   }
 
-  claim lan.owner(address) is none
+  claim if result { lan.owner(address) is none } else { identical(lan, old lan) }
 
-  perform(edit lan, ending)
+  if not perform(edit lan, ending) { return false }
   for step in steps {
     invariant lan.cool_off == old lan.cool_off
     invariant lan.owner(address) is none and lan.freed_at(address) == ending.now
 
-    perform(edit lan, step)
+    _ = perform(edit lan, step)
   }
+
+  true
 }
 
 // Returns the time of the step that ends the connection to which `making` gave the address.
@@ -98,12 +105,12 @@ pub fn a_connection_never_ends_before_it_was_made(
   proved require lan.owner(address) is none
   claim if result is some(ended_at) { ended_at >= making.now }
 
-  perform(edit lan, making)
+  _ = perform(edit lan, making)
   owner = try lan.owner(address)
   for step in steps {
-    invariant lan.owner(address) == owner
+    invariant lan.owner(address) == owner and lan.made_at(address) == making.now
 
-    perform(edit lan, step)
+    _ = perform(edit lan, step)
     if lan.owner(address) != owner { return step.now }
   }
 
@@ -126,16 +133,16 @@ pub fn a_slow_clock_hands_no_new_address_on(
 
   claim if result is some(owner) { lan.owner(address) is none or lan.owner(address) == owner }
 
-  perform(edit lan, making)
+  _ = perform(edit lan, making)
   owner = try lan.owner(address)
   for step in steps {
     invariant lan.cool_off == old lan.cool_off
-    invariant lan.owner(address) == owner
+    invariant (lan.owner(address) == owner and lan.made_at(address) == making.now)
       or (lan.owner(address) is none
         and lan.freed_at(address) is some(freed_at)
         and freed_at >= making.now)
 
-    perform(edit lan, step)
+    _ = perform(edit lan, step)
   }
 
   owner

@@ -11,7 +11,7 @@ test "the laws apply to a real history" {
   an_address_is_kept(edit lan, address, made.connection, steps)
   expect lan.owner(address) == made.connection
 
-  a_freed_address_rests(edit lan, address, Step { call: :leave(64496), now: start }, steps)
+  expect a_freed_address_rests(edit lan, address, Step { call: :leave(64496), now: start }, steps)
   expect lan.owner(address) is none and lan.assignments().size == 1
 }
 

@@ -10,10 +10,12 @@ internal data SavedLan {
   ipv4_prefix: Text,
   ipv6_prefix: Text,
   cool_off_seconds: time.Seconds,
-  assignments: List<Assignment>,
+  assignments: List<Entry>,
   holds: List<Hold>,
 }
 
+// Older files have no `made_at`. A null isn't taken for that, since no version writes one.
+Entry is Json { null_is_none = false }
 pub SavedLan is Json
 pub Lan is Json
 
@@ -27,7 +29,7 @@ pub Lan is StandIn {
       ipv4_prefix: "{@prefixes.ipv4}",
       ipv6_prefix: "{@prefixes.ipv6}",
       cool_off_seconds: @cool_off,
-      assignments: @assignments(),
+      assignments: @entries(),
       holds: @freed.values(),
     }
   }
@@ -51,22 +53,22 @@ pub Lan is StandIn {
 }
 
 // Returns false if the LAN couldn't have made all of these.
-fn Lan.load_assignments(edit self, listed: [Assignment]) -> Bool {
+fn Lan.load_assignments(edit self, listed: [Entry]) -> Bool {
   proved require @assigned.is_empty() and @freed.is_empty()
-  claim result == (are_apart(listed) and every assignment in listed { fits(@prefixes, assignment) })
+  claim result == (entries_are_apart(listed) and every entry in listed { fits(@prefixes, entry) })
   claim @has_settings_of(old self) and @freed.is_empty()
-  claim if result { @has_assignments(listed) }
+  claim if result { @has_entries(listed) }
 
-  // There are no holds yet, so any time will do.
-  for at, assignment in listed {
-    invariant @has_settings_of(old self) and @freed.is_empty()
-    invariant @has_assignments(listed[..at]) and are_apart(listed[..at])
+  for at, entry in listed {
+    invariant @has_entries(listed[..at]) and entries_are_apart(listed[..at])
 
-    made = @assign_exactly(assignment.connection, assignment.ipv4, Moment.epoch()) catch _ {
+    if @assigned.has(entry.ipv4) or @assigned.has(entry.ipv6) { return false }
+    if not @prefixes.is_ipv4_host(entry.ipv4) or @prefixes.encode(entry.connection) != entry.ipv6 {
       return false
     }
 
-    if made != assignment { return false }
+    @assigned[entry.ipv4] = entry
+    @assigned[entry.ipv6] = entry
   }
 
   true
@@ -109,8 +111,8 @@ proof fn a_file_describes_one_lan(saved: SavedLan, a: Lan, b: Lan) {
   require saved.describes(a), saved.describes(b)
   claim a == b
 
-  prove every address, assignment in a.assigned { b.assigned.get(address) == assignment }
-  prove every address, assignment in b.assigned { a.assigned.get(address) == assignment }
+  prove every address, entry in a.assigned { b.assigned.get(address) == entry }
+  prove every address, entry in b.assigned { a.assigned.get(address) == entry }
   prove a.assigned == b.assigned
   prove every address, hold in a.freed { b.freed.get(address) == hold }
   prove every address, hold in b.freed { a.freed.get(address) == hold }
@@ -121,7 +123,7 @@ proof fn a_file_describes_one_lan(saved: SavedLan, a: Lan, b: Lan) {
 spec fn SavedLan.describes(self, lan: Lan) -> Bool {
   @names(lan.prefixes)
     and @cool_off_seconds == lan.cool_off
-    and lan.has_assignments(@assignments)
+    and lan.has_entries(@assignments)
     and lan.has_holds(@holds)
 }
 
@@ -130,8 +132,15 @@ spec fn SavedLan.names(self, prefixes: Prefixes) -> Bool {
 }
 
 spec fn Lan.has_assignments(self, listed: [Assignment]) -> Bool {
-  (every assignment in listed { @assigned.get(assignment.ipv4) == assignment })
-    and every _, assignment in @assigned { listed.has(assignment) }
+  (every assignment in listed { @assignment_of(assignment.ipv4) == assignment })
+    and every address, _ in @assigned {
+      @assignment_of(address) is some(assignment) and listed.has(assignment)
+    }
+}
+
+spec fn Lan.has_entries(self, listed: [Entry]) -> Bool {
+  (every entry in listed { @assigned.get(entry.ipv4) == entry })
+    and every _, entry in @assigned { listed.has(entry) }
 }
 
 spec fn Lan.has_holds(self, listed: [Hold]) -> Bool {
@@ -142,9 +151,9 @@ spec fn Lan.has_holds(self, listed: [Hold]) -> Bool {
 // The file lists each address once, as a LAN with these prefixes would assign it.
 spec fn SavedLan.is_valid_under(self, prefixes: Prefixes) -> Bool {
   @cool_off_seconds >= 0s
-    and are_apart(@assignments)
+    and entries_are_apart(@assignments)
     and holds_are_apart(@holds)
-    and (every assignment in @assignments { fits(prefixes, assignment) })
+    and (every entry in @assignments { fits(prefixes, entry) })
     and every hold in @holds {
       was_assignable(prefixes, hold) and every other in @assignments {
         hold.address != other.ipv4 and hold.address != other.ipv6
@@ -153,6 +162,14 @@ spec fn SavedLan.is_valid_under(self, prefixes: Prefixes) -> Bool {
 }
 
 spec fn are_apart(listed: [Assignment]) -> Bool {
+  every i in 0..listed.size {
+    every j in 0..i {
+      listed[i].ipv4 != listed[j].ipv4 and listed[i].ipv6 != listed[j].ipv6
+    }
+  }
+}
+
+spec fn entries_are_apart(listed: [Entry]) -> Bool {
   every i in 0..listed.size {
     every j in 0..i {
       listed[i].ipv4 != listed[j].ipv4 and listed[i].ipv6 != listed[j].ipv6

@@ -32,6 +32,8 @@ test "a refusal names what's in the way" {
     == "192.0.2.2 is held until 2027-01-16T08:00:00.000Z"
   expect message_of(() => lan.leave(64500, now)) == "AS64500 has no addresses"
   expect message_of(() => lan.disconnect(unused, now)) == "AS64500 has no connection 2"
+  expect message_of(() => lan.leave(64496, start - 1h))
+    == "AS64496's connection 1 can't end before 2027-01-15T08:00:00.000Z, when it was made"
   expect message_of(() => lan.release_early(ip("2001:db8::6:4496:1"), now))
     == "2001:db8::6:4496:1 isn't being held"
 }

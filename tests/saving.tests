@@ -4,18 +4,18 @@ import peering { Lan, Prefixes }
 
 const start = Moment.from_seconds(1_800_000_000)
 
-// One member is connected, and another has left.
+// Two members joined at that time, and one of them left at once.
 fn lan_with_holds(cool_off: Duration, left: Moment) -> Lan {
   var lan = Lan.new(Prefixes.parse("192.0.2.0/30", "2001:db8::/64"), cool_off)
-  _ = lan.assign(64496, start)
-  _ = lan.assign(64497, start)
+  _ = lan.assign(64496, left)
+  _ = lan.assign(64497, left)
   _ = lan.leave(64497, left)
   lan
 }
 
 const saved = `{"ipv4_prefix":"192.0.2.0/30","ipv6_prefix":"2001:db8::/64","cool_off_seconds":3600,`
   + `"assignments":[{"connection":{"number":64496,"index":1},`
-  + `"ipv4":"192.0.2.1","ipv6":"2001:db8::6:4496:1"}],`
+  + `"ipv4":"192.0.2.1","ipv6":"2001:db8::6:4496:1","made_at":"2027-01-15T08:00:00.000Z"}],`
   + `"holds":[{"address":"192.0.2.2","connection":{"number":64497,"index":1},`
   + `"freed_at":"2027-01-15T08:00:00.000Z"},`
   + `{"address":"2001:db8::6:4497:1","connection":{"number":64497,"index":1},`
@@ -35,6 +35,7 @@ test "any time and any cool-off read back exactly" (cool_off: Duration, left: Mo
   after = json.decode<Lan>(json.encode(before))
   expect after.cool_off == before.cool_off
   expect after.holds(left - 1us) == before.holds(left - 1us)
+  expect after == before
 }
 
 test "so do the longest cool-off, and the first and last Moments" {
@@ -43,6 +44,7 @@ test "so do the longest cool-off, and the first and last Moments" {
   before = lan_with_holds(longest, left)
   after = json.decode<Lan>(json.encode(before))
   expect after.cool_off == longest and after.holds(left).map(hold => hold.freed_at) == [left, left]
+  expect after == before
 }
 
 // Two members join, one leaves, and the LAN is the same after a restart.
@@ -90,7 +92,7 @@ test "a restart keeps the order of the assignments, and a hold that has ended" {
 }
 
 // A default for any of these would give out addresses that are in use, or cut a cool-off short.
-test "a file that has lost any field is refused" {
+test "a file that has lost any field but made_at is refused" {
   name = each(
     "ipv4_prefix",
     "ipv6_prefix",
@@ -111,6 +113,29 @@ test "a file that has lost any field is refused" {
   lost = each(1..pieces.size)
   damaged = [pieces[..lost], pieces[lost..]].map(part => part.join("\"{name}\":")).join(`"other":`)
   expect json.decode<Lan>(damaged) fails json.Error { cause: :missing, .. }
+}
+
+const made_at = `,"made_at":"2027-01-15T08:00:00.000Z"`
+
+test "a file without made_at loads, and is saved as it was" {
+  older = saved.replace(made_at, "")
+  expect older != saved
+  expect json.encode(each(json.decode<Lan>(older), json.decode_saved<Lan>(older))) == older
+}
+
+test "a file whose made_at isn't one time is refused" {
+  bad = each(
+    "null",
+    "0",
+    "false",
+    "[]",
+    `{}`,
+    `""`,
+    `"2027-01-15"`,
+    `"2027-02-30T08:00:00Z"`,
+    `"2027-01-15T08:00:00Z"` + made_at,
+  )
+  expect json.decode<Lan>(saved.replace(made_at, `,"made_at":` + bad)) fails json.Error { .. }
 }
 
 test "a field that the package doesn't know is lost by decode, and refused by decode_saved" {
