@@ -241,7 +241,10 @@ pub fn Lan.assign_exactly(edit self, connection: Connection, ipv4: Addr, now: Mo
 // If any of them was made after `now`, it ends none.
 pub fn Lan.leave(edit self, number: NetworkNumber, now: Moment) -> List<Assignment> fails Refusal {
   claim succeeds == ((old self).is_member(number) and (old self).were_made_by(number, none, now))
-  claim if fails :too_early(named, made_at) { (old self).is_newest(number, named, made_at) }
+  claim if fails and (old self).is_member(number) {
+    fails :too_early(named, made_at) and (old self).is_newest(number, named, made_at)
+  }
+
   claim if succeeds { @only_freed(old self, number, none, now) } else { identical(self, old self) }
   claim if succeeds {
     are_apart(result) and every assignment: Assignment {
@@ -253,6 +256,15 @@ pub fn Lan.leave(edit self, number: NetworkNumber, now: Moment) -> List<Assignme
 
   if not @is_member(number) { fail :not_a_member(number) }
   ending = @entries().filter(entry => entry.connection.number == number)
+  prove every entry in ending {
+    @is_owned_by(entry.ipv6, number, none)
+      and @made_at(@prefixes.encode(entry.connection)) == entry.made_at
+  }
+
+  prove every _, entry in @assigned {
+    if entry.connection.number == number { ending.has(entry) }
+  }
+
   if too_early(ending, now) is some(refusal) { fail refusal }
   @free(number, none, now)
   ending.map(entry => entry.assignment())
@@ -264,6 +276,10 @@ pub fn Lan.disconnect(edit self, connection: Connection, now: Moment) -> Assignm
   claim succeeds
     == ((old self).owner(@prefixes.encode(connection)) is not none
       and (old self).were_made_by(connection.number, connection.index, now))
+  claim if fails and (old self).made_at(@prefixes.encode(connection)) is some(made_at) {
+    fails :too_early(named, time) and named == connection and time == made_at
+  }
+
   claim if succeeds {
     (old self).assignment_of(@prefixes.encode(connection)) == result
       and @only_freed(old self, connection.number, connection.index, now)
@@ -272,6 +288,12 @@ pub fn Lan.disconnect(edit self, connection: Connection, now: Moment) -> Assignm
   }
 
   ending = @assigned.get(@prefixes.encode(connection)) else fail :not_connected(connection)
+
+  // No other connection has that IPv6 address.
+  proof decode_undoes_encode(@prefixes, connection)
+  proof decode_undoes_encode(@prefixes, ending.connection)
+  prove @is_owned_by(ending.ipv6, connection.number, connection.index)
+    and @made_at(ending.ipv6) == ending.made_at
   if too_early([ending], now) is some(refusal) { fail refusal }
   @free(connection.number, connection.index, now)
   ending.assignment()
@@ -297,6 +319,20 @@ pub restricted fn Lan.release_early(edit self, address: Addr, now: Moment) -> Ho
 // Returns a refusal if any of these was made after `now`. It names the one that was made last, and
 // the lowest index on a tie.
 fn too_early(ending: [Entry], now: Moment) -> Refusal? {
+  claim (result is none) == every entry in ending {
+    if entry.made_at is some(time) { time <= now }
+  }
+
+  claim if result is some(refusal) {
+    refusal is :too_early(named, latest)
+      and (any entry in ending { entry.connection == named and entry.made_at == latest })
+      and every entry in ending {
+        if entry.made_at is some(time) {
+          time < latest or (time == latest and entry.connection.index >= named.index)
+        }
+      }
+  }
+
   dated = ending.filter_map(entry => (entry.connection, try entry.made_at))
   (newest, made_at) = try dated.max_by(((connection, time)) => (time, -connection.index))
   if now < made_at { :too_early(newest, made_at) } else { none }
