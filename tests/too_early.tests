@@ -102,3 +102,21 @@ test "a member whose connections are all from an older file can leave at any tim
   var lan = restarted(json.decode<Lan>(older_file))
   expect lan.leave(64496, now).map(ended => ended.connection) == [connection(1)]
 }
+
+test "a connection that was made in the future can end once its time is corrected in the file" {
+  var lan = empty_lan()
+  made = lan.assign(64496, day("2037-01-07"))
+  lan = json.decode<Lan>(json.encode(lan).replace("2037-01-07", "2027-01-07"))
+  expect lan.leave(64496, day("2027-02-01")) == [made]
+}
+
+test "or it can end at that future time, and is held from now until a cool-off after it" {
+  var lan = empty_lan()
+  made = lan.assign(64496, day("2037-01-07"))
+  _ = lan.disconnect(made.connection, day("2037-01-07"))
+
+  now = day("2027-02-01")
+  expect lan.status(made.ipv4, now) is :held(hold) and lan.end_of(hold) == day("2037-04-07")
+  _ = lan.release_early(made.ipv4, now)
+  expect lan.assign(64497, now).ipv4 == made.ipv4
+}
