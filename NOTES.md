@@ -1,12 +1,5 @@
 # Notes
 
-## Open questions about the spec
-- **Does the cool-off also bind the member who left?** The spec's reason is about newcomers, but its rule has no exception. So it does: a member who returns early gets a new index and another IPv4 address, unless an operator releases the old ones.
-- **Which digit groups?** The spec gives no layout. This is the decimal one of RFC 5963, section 3, in which network 64496 with index 1 is `2001:db8::6:4496:1`. The index is in decimal digits too, so it runs from 1 to 9999.
-- **Is the last IPv4 address usable?** The spec only reserves the first. The last is the broadcast address, so it's never assigned either.
-- **Should a call widen the prefix or change the cool-off?** The spec has none, so an operator edits the saved file, which no ban sees. A call could keep the holds, and be marked if it shortens them.
-- **Who keeps two tools from assigning at once?** The spec asks for no storage, so the caller does. Two tools that load the same file give the same address to different members, and an old file forgets the newer assignments and holds. The package could instead keep the file and lock it, which needs a grant from each user.
-
 ## Rules that must always hold
 1. The network number and index that I read out of an IPv6 address are exactly the ones that it was made from.
 2. Nobody else has my address while I have it, and I keep it until I leave.
@@ -21,13 +14,18 @@
 
 ## Other rules
 - A cool-off runs from the time passed to `leave` or `disconnect`, and the address is free at the very moment that it ends.
-- A cool-off may be zero, but not negative. No call changes it once the LAN is made.
+- The cool-off also binds the member who left. One who returns early gets a new index and another IPv4 address, unless an operator releases the old ones.
+- A cool-off may be zero, but not negative.
+- No call changes a LAN's prefixes or its cool-off. An operator edits the saved file, as README.md says.
+- The caller stores the LAN, and keeps two tools from changing it at once.
 - If the clock goes back, a hold that had ended applies again, unless its address has been assigned since.
 - An ended hold stays in the saved JSON until its address is assigned again.
 - A saved file has to have every field but an assignment's `made_at`, and none twice. A `made_at` that isn't a time, even a null, is refused.
 - Releasing one of a connection's addresses leaves the other held. A released address is free for any member, and isn't kept for the one who had it.
 - Releasing an address that isn't held is refused, even if its hold has just ended. So is the leaving of a network that has no connections.
 - Every 32-bit network number is accepted, including 0 and the private and reserved ones.
+- An IPv6 address has the decimal layout of RFC 5963, section 3, with an index from 1 to 9999.
+- The IPv4 broadcast address is never assigned.
 - Under an IPv6 prefix wider than /64, all addresses are in its first /64.
 - A prefix with bits set past its length, such as 192.0.2.1/24, is refused.
 - An IPv4-mapped address, such as ::ffff:192.0.2.1, isn't taken for the IPv4 address.
