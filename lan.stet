@@ -1,10 +1,11 @@
-// The record of who has which address on one LAN, and which addresses are held back.
+// The record of who has which address on one LAN, and which addresses are held back or reserved.
 
 part saving
 
 import addr { Addr }
 import ./interface_id { Connection, Index, NetworkNumber, max_index }
 import ./prefixes { Prefixes, decode_undoes_encode, prefix_reads_back }
+import ./reservations { Reservation, Reservations, ReservedFor }
 
 // The two addresses of one connection.
 pub data Assignment { connection: Connection, ipv4: Addr, ipv6: Addr }
@@ -29,6 +30,8 @@ pub type Lan {
   // A hold stays here after it ends, until its address is assigned again. If ended holds were swept
   // out, one call with a clock that's far ahead would erase them all.
   freed: Map<Addr, Hold>,
+
+  reserved: Reservations,
 }
   claim @cool_off >= 0s
   claim every address, entry in @assigned {
@@ -57,8 +60,9 @@ spec fn was_assignable(prefixes: Prefixes, hold: Hold) -> Bool {
   prefixes.is_ipv4_host(hold.address) or hold.address == prefixes.encode(hold.connection)
 }
 
-// An `unassignable` address is outside the prefixes, is reserved, or spells no connection.
-pub type Status = free | assigned(Assignment) | held(Hold) | unassignable
+// A `reserved` address is neither assigned nor held. An `unassignable` one is outside the prefixes,
+// is a prefix's first or the broadcast address, or spells no connection.
+pub type Status = free | assigned(Assignment) | held(Hold) | reserved(Reservation) | unassignable
 
 // Why a call changed nothing.
 pub type Refusal =
@@ -71,6 +75,9 @@ pub type Refusal =
   | not_connected(Connection)
   | not_held(Addr)
   | too_early(connection: Connection, made_at: Moment)
+  | backwards(first: Addr, last: Addr)
+  | already_reserved(Reservation)
+  | not_reserved(Addr)
 
 Refusal is Shown {
   fn text(self) -> Text {
@@ -84,6 +91,9 @@ Refusal is Shown {
       :not_connected(connection) => "AS{connection.number} has no connection {connection.index}"
       :not_held(address) => "{address} isn't being held"
       :too_early(connection, made_at) => "AS{connection.number}'s connection {connection.index} can't end before {made_at}, when it was made"
+      :backwards(first, last) => "{first} to {last} runs backwards"
+      :already_reserved(other) => "{other.first} to {other.last} is already reserved"
+      :not_reserved(address) => "{address} isn't reserved"
     }
   }
 }
@@ -105,7 +115,7 @@ pub fn Lan.new(prefixes: Prefixes, cool_off: Duration) -> Lan fails NegativeCool
   }
 
   if cool_off < 0s { fail NegativeCoolOff {} }
-  Lan { prefixes, cool_off, assigned: Map(), freed: Map() }
+  Lan { prefixes, cool_off, assigned: Map(), freed: Map(), reserved: Reservations() }
 }
 
 // Returns the connection that has this IPv4 or IPv6 address now.
@@ -122,6 +132,7 @@ pub fn Lan.status(self, address: Addr, now: Moment) -> Status {
   claim match result {
     :assigned(assignment) => @assignment_of(address) == assignment
     :held(hold) => @is_holding(hold, now) and hold.address == address
+    :reserved(_) => @is_free(address, now)
     :free => @is_free(address, now) and is_for_members(@prefixes, address)
     :unassignable => @is_free(address, now) and not is_for_members(@prefixes, address)
   }
@@ -134,6 +145,7 @@ pub fn Lan.status(self, address: Addr, now: Moment) -> Status {
 
   if @assigned.get(address) is some(entry) { return :assigned(entry.assignment()) }
   if @hold_on(address, now) is some(hold) { return :held(hold) }
+  if @reserved.covering(address) is some(reservation) { return :reserved(reservation) }
   if @prefixes.is_ipv4_host(address) or @prefixes.decode(address) is not none { return :free }
   :unassignable
 }
@@ -174,6 +186,12 @@ pub fn Lan.holds(self, now: Moment) -> List<Hold> {
   holds.sort_with((a, b) => a.address.is_before(b.address))
   holds
 }
+
+// Returns the reservations, in order of address.
+pub fn Lan.reservations(self) -> List<Reservation> { @reserved.all }
+
+// Returns the reservation that covers this address, even if the address is assigned or held.
+pub fn Lan.reservation_of(self, address: Addr) -> Reservation? { @reserved.covering(address) }
 
 // Returns the first moment at which a held address is free.
 pub fn Lan.end_of(self, hold: Hold) -> Moment {
@@ -314,6 +332,46 @@ pub restricted fn Lan.release_early(edit self, address: Addr, now: Moment) -> Ho
   hold = @hold_on(address, now) else fail :not_held(address)
   _ = @freed.swap_remove(address)
   hold
+}
+
+// Reserves the IPv4 addresses from `first` to `last`, with both included. Those that are assigned
+// or held stay so.
+pub fn Lan.reserve(
+  edit self,
+  first: Addr,
+  last: Addr,
+  reserved_for: ReservedFor,
+  label: Str,
+) -> Reservation fails Refusal {
+  if not @prefixes.is_ipv4_host(first) { fail :unassignable(first) }
+  if not @prefixes.is_ipv4_host(last) { fail :unassignable(last) }
+  if last.is_before(first) { fail :backwards(first, last) }
+  if @reserved.lowest_overlapping(first, last) is some(other) { fail :already_reserved(other) }
+
+  reservation = Reservation { first, last, reserved_for, label }
+  if @lowest_barred_by(reservation) is some(address) { fail :in_use(address) }
+  @reserved.add(reservation)
+  reservation
+}
+
+// Lifts the whole of the reservation that covers this address, and returns it. No cool-off starts.
+pub fn Lan.lift_reservation(edit self, address: Addr) -> Reservation fails Refusal {
+  @reserved.remove(address) else fail :not_reserved(address)
+}
+
+// Returns the lowest address in a network's reservation that another network has. It goes through
+// the assignments, since the range may be far longer.
+fn Lan.lowest_barred_by(self, reservation: Reservation) -> Addr? {
+  var lowest: Addr? = none
+  for address, entry in @assigned {
+    if reservation.covers(address)
+        and reservation.network_other_than(entry.connection.number) is not none
+        and (lowest is not some(found) or address.is_before(found)) {
+      lowest = address
+    }
+  }
+
+  lowest
 }
 
 // Returns a refusal if any of these was made after `now`. It names the one that was made last, and

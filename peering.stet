@@ -8,6 +8,7 @@ must not panic
 import ./interface_id
 import ./lan
 import ./prefixes
+import ./reservations
 
 pub type NetworkNumber = interface_id.NetworkNumber
 pub type Index = interface_id.Index
@@ -17,6 +18,8 @@ pub type BadPrefix = prefixes.BadPrefix
 pub type Lan = lan.Lan
 pub type Assignment = lan.Assignment
 pub type Hold = lan.Hold
+pub type Reservation = reservations.Reservation
+pub type ReservedFor = reservations.ReservedFor
 pub type Status = lan.Status
 pub type Refusal = lan.Refusal
 pub type NegativeCoolOff = lan.NegativeCoolOff

@@ -7,7 +7,7 @@ set -e
 # to name the type. So these are all the lines that do, other than to name one of its functions.
 allowed='pub type Lan {
 pub fn new(prefixes: Prefixes, cool_off: Duration) -> Lan fails NegativeCoolOff {
-Lan { prefixes, cool_off, assigned: Map(), freed: Map() }
+Lan { prefixes, cool_off, assigned: Map(), freed: Map(), reserved: Reservations() }
 pub type Lan = lan.Lan
 pub Lan is Json
 pub Lan is StandIn {

@@ -38,6 +38,17 @@ test "a refusal names what's in the way" {
     == "2001:db8::6:4496:1 isn't being held"
 }
 
+test "a refusal about a reservation names what's in the way" {
+  var lan = lan_of("192.0.2.0/24")
+  _ = lan.reserve(ip("192.0.2.10"), ip("192.0.2.19"), :network(64500), "route servers")
+
+  expect message_of(() => lan.reserve(ip("192.0.2.9"), ip("192.0.2.5"), :no_network, ""))
+    == "192.0.2.9 to 192.0.2.5 runs backwards"
+  expect message_of(() => lan.reserve(ip("192.0.2.1"), ip("192.0.2.25"), :no_network, ""))
+    == "192.0.2.10 to 192.0.2.19 is already reserved"
+  expect message_of(() => lan.lift_reservation(ip("192.0.2.3"))) == "192.0.2.3 isn't reserved"
+}
+
 test "a member with no index left is named" {
   var lan = lan_of("10.0.0.0/16")
   for index in 1..=9999 {

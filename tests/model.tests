@@ -140,6 +140,7 @@ fn describe(lan: Lan, address: Str, now: Moment) -> Text {
   match lan.status(ip(address), now) {
     :free => "free"
     :unassignable => "unassignable"
+    :reserved(_) => "reserved"
     :assigned(made) => "assigned to {made.connection.number} {made.connection.index}"
     :held(hold) => {
       end = (lan.end_of(hold) - Moment.epoch()) / 1h
