@@ -77,6 +77,7 @@ pub type Refusal =
   | too_early(connection: Connection, made_at: Moment)
   | backwards(first: Addr, last: Addr)
   | already_reserved(Reservation)
+  | reserved(address: Addr, number: NetworkNumber)
   | not_reserved(Addr)
 
 Refusal is Shown {
@@ -93,6 +94,7 @@ Refusal is Shown {
       :too_early(connection, made_at) => "AS{connection.number}'s connection {connection.index} can't end before {made_at}, when it was made"
       :backwards(first, last) => "{first} to {last} runs backwards"
       :already_reserved(other) => "{other.first} to {other.last} is already reserved"
+      :reserved(address, number) => "{address} is reserved for AS{number}"
       :not_reserved(address) => "{address} isn't reserved"
     }
   }
@@ -201,8 +203,8 @@ pub fn Lan.end_of(self, hold: Hold) -> Moment {
   hold.freed_at + @cool_off
 }
 
-// Gives a member a new connection, with the lowest free IPv4 address and its lowest free index.
-// Each call adds another.
+// Gives a member a new connection, with its lowest free index. The IPv4 address is the lowest free
+// one that's reserved for it, or else the lowest that's in no reservation. Each call adds another.
 pub fn Lan.assign(edit self, number: NetworkNumber, now: Moment) -> Assignment fails Refusal {
   claim succeeds == (old self).has_room_for(number, now)
   claim if succeeds {
@@ -220,7 +222,7 @@ pub fn Lan.assign(edit self, number: NetworkNumber, now: Moment) -> Assignment f
     fails :no_ipv4_left
   }
 
-  ipv4 = @lowest_free_ipv4(now) else fail :no_ipv4_left
+  ipv4 = @lowest_free_ipv4(number, now) else fail :no_ipv4_left
   connection = @lowest_free_connection(number, now) else fail :no_index_left(number)
 
   // Those two are the room that the first claim asks for.
@@ -230,7 +232,7 @@ pub fn Lan.assign(edit self, number: NetworkNumber, now: Moment) -> Assignment f
 }
 
 // Makes a connection with the index and the IPv4 address that the caller chooses, such as one that
-// the member already has.
+// the member already has. The address may be reserved for no network, but not for another.
 pub fn Lan.assign_exactly(edit self, connection: Connection, ipv4: Addr, now: Moment) -> Assignment
     fails Refusal {
   claim succeeds
@@ -244,6 +246,7 @@ pub fn Lan.assign_exactly(edit self, connection: Connection, ipv4: Addr, now: Mo
   }
 
   if not @prefixes.is_ipv4_host(ipv4) { fail :unassignable(ipv4) }
+  if @reserved.barring(ipv4, connection.number) is some(other) { fail :reserved(ipv4, other) }
   ipv6 = @prefixes.encode(connection)
   if (@obstacle(ipv4, now) else @obstacle(ipv6, now)) is some(refusal) { fail refusal }
 
@@ -438,14 +441,40 @@ fn Lan.hold_on(self, address: Addr, now: Moment) -> Hold? {
   if now - hold.freed_at < @cool_off { hold } else { none }
 }
 
-fn Lan.lowest_free_ipv4(self, now: Moment) -> Addr? {
+fn Lan.lowest_free_ipv4(self, number: NetworkNumber, now: Moment) -> Addr? {
   claim if result is some(ipv4) {
     @prefixes.is_ipv4_host(ipv4) and @is_free(ipv4, now) and @has_no_ipv4_below(ipv4, now)
   }
 
   claim if result is none { not @has_free_ipv4(now) }
 
-  (first, last) = @prefixes.ipv4_hosts()
+  @lowest_free_reserved_for(number, now) else @lowest_free_unreserved(now)
+}
+
+fn Lan.lowest_free_reserved_for(self, number: NetworkNumber, now: Moment) -> Addr? {
+  for reservation in @reserved.all {
+    if reservation.reserved_for != :network(number) { continue }
+    (first, last) = reservation.hosts()
+    if @lowest_free_in(first, last, now) is some(ipv4) { return ipv4 }
+  }
+
+  none
+}
+
+// Searches the gaps around the reservations, so that a long one is passed in a single step.
+fn Lan.lowest_free_unreserved(self, now: Moment) -> Addr? {
+  (first_host, last_host) = @prefixes.ipv4_hosts()
+  var gap_start = first_host
+  for reservation in @reserved.all {
+    (first, last) = reservation.hosts()
+    if @lowest_free_in(gap_start, first - 1, now) is some(ipv4) { return ipv4 }
+    gap_start = last + 1
+  }
+
+  @lowest_free_in(gap_start, last_host, now)
+}
+
+fn Lan.lowest_free_in(self, first: u32, last: u32, now: Moment) -> Addr? {
   for host in first..=last {
     if @obstacle(:v4(host), now) is none { return :v4(host) }
   }

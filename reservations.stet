@@ -20,6 +20,12 @@ internal fn Reservation.covers(self, address: Addr) -> Bool {
   not address.is_before(@first) and not @last.is_before(address)
 }
 
+// The numbers of its first and last addresses.
+internal fn Reservation.hosts(self) -> (u32, u32) {
+  (:v4(first), :v4(last)) = (@first, @last) else panic("only IPv4 addresses are reserved")
+  (first, last)
+}
+
 // They're in order of address, and no two overlap.
 internal type Reservations { pub readonly all: List<Reservation> }
 
@@ -27,6 +33,11 @@ internal fn Reservations.new() -> Reservations { Reservations { all: [] } }
 
 internal fn Reservations.covering(self, address: Addr) -> read Reservation? {
   @lowest_overlapping(address, address)
+}
+
+// If the address is reserved for a network other than this one, returns that network.
+internal fn Reservations.barring(self, address: Addr, number: NetworkNumber) -> NetworkNumber? {
+  (try @covering(address)).network_other_than(number)
 }
 
 internal fn Reservations.lowest_overlapping(self, first: Addr, last: Addr) -> read Reservation? {

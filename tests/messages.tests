@@ -46,6 +46,9 @@ test "a refusal about a reservation names what's in the way" {
     == "192.0.2.9 to 192.0.2.5 runs backwards"
   expect message_of(() => lan.reserve(ip("192.0.2.1"), ip("192.0.2.25"), :no_network, ""))
     == "192.0.2.10 to 192.0.2.19 is already reserved"
+  newcomer = Connection { number: 64496, index: 1 }
+  expect message_of(() => lan.assign_exactly(newcomer, ip("192.0.2.12"), start))
+    == "192.0.2.12 is reserved for AS64500"
   expect message_of(() => lan.lift_reservation(ip("192.0.2.3"))) == "192.0.2.3 isn't reserved"
 }
 

@@ -89,3 +89,95 @@ test "an address that's in no reservation lifts none" {
   expect lan.lift_reservation(address) fails :not_reserved(address)
   expect lan.reservations() == [made]
 }
+
+test "newcomers pass over reservations, and a network starts in its own" {
+  var lan = lan_of("192.0.2.0/24")
+  _ = lan.reserve(dot(1), dot(9), :network(64500), "route servers")
+  reseller = lan.reserve(dot(10), dot(19), :no_network, "reseller")
+  expect lan.assign(64496, today).ipv4 == dot(20)
+  server = lan.assign(64500, today)
+  expect server.ipv4 == dot(1) and server.ipv6 == ip("2001:db8::6:4500:1")
+
+  customer = Connection { number: 64497, index: 1 }
+  expect lan.assign_exactly(customer, dot(2), today) fails :reserved(dot(2), 64500)
+  expect lan.assign_exactly(customer, dot(1), today) fails :reserved(dot(1), 64500)
+  made = lan.assign_exactly(customer, dot(10), today)
+
+  expect lan.status(dot(10), today) == :assigned(made)
+  expect lan.status(dot(11), today) == :reserved(reseller)
+  expect lan.status(dot(21), today) == :free
+  expect lan.reservation_of(dot(each(10, 11))) == reseller
+  expect lan.reservation_of(dot(20)) is none
+}
+
+test "a reservation outlasts its connections, and a hold binds its network too" {
+  var lan = lan_of("192.0.2.0/24")
+  ordered = lan.reserve(dot(200), dot(200), :network(64496), "on order")
+  expect not lan.is_member(64496)
+  expect lan.assign(64496, today).ipv4 == dot(200)
+  expect lan.assign(64496, today).ipv4 == dot(1)
+  _ = lan.leave(64496, day("2027-02-01"))
+
+  early = day("2027-05-01")
+  end = day("2027-05-02")
+  expect lan.status(dot(200), early) is :held(_)
+  expect lan.assign_exactly(Connection { number: 64496, index: 9 }, dot(200), early) fails :held(
+    dot(200),
+    end,
+  )
+  expect lan.assign_exactly(
+    Connection { number: 64497, index: 9 },
+    dot(200),
+    early,
+  ) fails :reserved(dot(200), 64496)
+  third = lan.assign(64496, early)
+  expect third.ipv4 == dot(2) and third.connection.index == 3
+
+  expect lan.status(dot(200), end) == :reserved(ordered)
+  expect lan.assign(64497, end).ipv4 == dot(1)
+  again = lan.assign(64496, end)
+  expect again.ipv4 == dot(200) and again.connection.index == 1
+}
+
+test "a lifted range is free at once, but for what's assigned or held" {
+  var lan = lan_of("192.0.2.0/24")
+  _ = lan.assign(64496, today)
+  _ = lan.leave(64496, today)
+  made = lan.reserve(dot(1), dot(3), :network(64497), "")
+  kept = lan.assign(64497, today)
+  expect kept.ipv4 == dot(2)
+
+  expect lan.lift_reservation(dot(3)) == made
+  expect lan.assign(64498, today).ipv4 == dot(3)
+  expect lan.owner(dot(2)) == kept.connection
+  expect lan.status(dot(1), today) is :held(hold) and lan.end_of(hold) == day("2027-04-07")
+  expect lan.lift_reservation(dot(3)) fails :not_reserved(dot(3))
+}
+
+test "a reservation outlasts an early release" {
+  var lan = lan_of("192.0.2.0/30")
+  _ = lan.reserve(dot(1), dot(1), :network(64496), "")
+  expect [lan.assign(64496, today).ipv4, lan.assign(64497, today).ipv4] == [dot(1), dot(2)]
+  _ = lan.leave(64496, today)
+  _ = lan.release_early(dot(1), today)
+
+  expect lan.assign(64498, today) fails :no_ipv4_left
+  again = lan.assign(64496, today)
+  expect again.ipv4 == dot(1) and again.connection.index == 2
+}
+
+test "a network fills its reservations in order of address, and then the gaps" {
+  var lan = lan_of("192.0.2.0/29")
+  _ = lan.reserve(dot(6), dot(6), :network(0), "")
+  _ = lan.reserve(dot(4), dot(4), :no_network, "")
+  _ = lan.reserve(dot(2), dot(3), :network(0), "")
+  expect List.filled_by(5, _ => lan.assign(0, today).ipv4) == [2, 3, 6, 1, 5].map(dot)
+  expect lan.assign(0, today) fails :no_ipv4_left
+}
+
+test "every address of the widest LAN can be reserved" {
+  var lan = lan_of("0.0.0.0/0")
+  _ = lan.reserve(ip("0.0.0.1"), ip("255.255.255.254"), :network(64500), "")
+  expect lan.assign(64496, today) fails :no_ipv4_left
+  expect lan.assign(64500, today).ipv4 == ip("0.0.0.1")
+}
