@@ -31,6 +31,18 @@ internal type Reservations { pub readonly all: List<Reservation> }
 
 internal fn Reservations.new() -> Reservations { Reservations { all: [] } }
 
+// Takes them in any order. Returns none if one runs backwards, or two overlap.
+internal fn Reservations.of(listed: [Reservation]) -> Reservations? {
+  var all = copy listed
+  all.sort_with((a, b) => a.first.is_before(b.first))
+  for at, reservation in all {
+    if reservation.last.is_before(reservation.first) { return none }
+    if at > 0 and not all[at - 1].last.is_before(reservation.first) { return none }
+  }
+
+  Reservations { all }
+}
+
 internal fn Reservations.covering(self, address: Addr) -> read Reservation? {
   @lowest_overlapping(address, address)
 }

@@ -5,18 +5,21 @@ part of lan
 import json { Json }
 import time
 
-// No field has a default, since a file that had lost its holds would then free them all.
+// No field has a default, since a file that had lost its holds would then free them all. Only the
+// reservations may be left out, as they are in older files, and when there are none.
 internal data SavedLan {
   ipv4_prefix: Text,
   ipv6_prefix: Text,
   cool_off_seconds: time.Seconds,
   assignments: List<Entry>,
   holds: List<Hold>,
+  reservations: List<Reservation>?,
 }
 
-// Older files have no `made_at`. A null isn't taken for that, since no version writes one.
+// Older files have no `made_at` or `reservations`. A null isn't taken for that, since no version
+// writes one.
 Entry is Json { null_is_none = false }
-pub SavedLan is Json
+pub SavedLan is Json { null_is_none = false }
 pub Lan is Json
 
 pub Lan is StandIn {
@@ -31,10 +34,11 @@ pub Lan is StandIn {
       cool_off_seconds: @cool_off,
       assignments: @entries(),
       holds: @freed.values(),
+      reservations: if @reserved.all.is_empty() { none } else { @reservations() },
     }
   }
 
-  rejection = "must have valid prefixes and a cool-off of 0 or more, and list each address once, as the LAN would assign it"
+  rejection = "must have valid prefixes and a cool-off of 0 or more, and list each address once, as the LAN would assign it, with only reservations that it could have made"
 
   fn from_stand_in(take saved: SavedLan) -> Lan? {
     claim if result is some(lan) { saved.describes(lan) and saved.is_valid_under(lan.prefixes) }
@@ -48,6 +52,7 @@ pub Lan is StandIn {
       return none
     }
 
+    if saved.reservations is some(listed) and not lan.load_reservations(listed) { return none }
     lan
   }
 }
@@ -97,6 +102,24 @@ fn Lan.load_holds(edit self, listed: [Hold]) -> Bool {
     @freed[hold.address] = hold
   }
 
+  true
+}
+
+// Returns false if the LAN couldn't have made all of these beside its assignments. Calling
+// `reserve` for each would go through all the assignments each time.
+fn Lan.load_reservations(edit self, listed: [Reservation]) -> Bool {
+  if not listed.all(r => @prefixes.is_ipv4_host(r.first) and @prefixes.is_ipv4_host(r.last)) {
+    return false
+  }
+
+  reserved = Reservations.of(listed) else return false
+  if @assigned.any(
+    (address, entry) => reserved.barring(address, entry.connection.number) is not none
+  ) {
+    return false
+  }
+
+  @reserved = reserved
   true
 }
 

@@ -83,7 +83,7 @@ expect "{NegativeCoolOff {}}" == "the cool-off can't be negative"
 test "a file that breaks a rule is told the rules" {
   broken = json.encode(lan_of("192.0.2.0/30")).replace("/30", "/31")
   expect json.decode<Lan>(broken) fails json.Error {
-    reason: "must have valid prefixes and a cool-off of 0 or more, and list each address once, as the LAN would assign it",
+    reason: "must have valid prefixes and a cool-off of 0 or more, and list each address once, as the LAN would assign it, with only reservations that it could have made",
     ..,
   }
 }
