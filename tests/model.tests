@@ -3,7 +3,7 @@
 
 import addr
 import json
-import peering { Connection, Lan, Prefixes }
+import peering { Connection, Lan, Prefixes, Reservation, ReservedFor }
 
 // The world is small, so that steps often meet the same member or address, and the LAN fills up.
 table Member | number: u32 | groups: Str {
@@ -25,6 +25,8 @@ type Step =
   | disconnect(Member, SmallIndex)
   | release_ipv4(LastByte)
   | release_ipv6(Member, SmallIndex)
+  | reserve(LastByte, LastByte, Member?)
+  | lift(LastByte)
   | wait(Hours)
   | restart
 
@@ -38,7 +40,10 @@ data Tenancy {
   is_superseded: Bool = false,
 }
 
-type Model { hour: Int = 0, tenancies: List<Tenancy> = [] }
+// A reservation, which the model keeps under each of its addresses.
+data Range { first: Int, last: Int, member: Member? }
+
+type Model { hour: Int = 0, tenancies: List<Tenancy> = [], ranges: Map<Int, Range> = Map() }
 
 fn ipv4(last_byte: Int) -> Text { "192.0.2.{last_byte}" }
 fn ipv6(member: Member, index: Int) -> Text { "2001:db8:0:0:{member.groups}:{index}" }
@@ -54,6 +59,22 @@ fn Model.describe(self, address: Str) -> Text {
 
 fn Model.is_free(self, address: Str) -> Bool { @describe(address) == "free" }
 
+fn Model.reservation_of(self, last_byte: Int) -> Text {
+  range = @ranges.get(last_byte) else return "none"
+  who = if range.member is some(member) { "{member.number}" } else { "nobody" }
+  "{ipv4(range.first)} to {ipv4(range.last)} for {who}"
+}
+
+fn Model.status_of(self, address: Str) -> Text {
+  for last_byte, _ in @ranges {
+    if address == ipv4(last_byte) and @is_free(address) {
+      return "reserved {@reservation_of(last_byte)}"
+    }
+  }
+
+  @describe(address)
+}
+
 fn Model.supersede(edit self, address: Str) {
   for edit tenancy in @tenancies {
     if tenancy.address == address { tenancy.is_superseded = true }
@@ -63,6 +84,10 @@ fn Model.supersede(edit self, address: Str) {
 fn Model.connect(edit self, member: Member, index: Int, last_byte: Int) -> Bool {
   addresses = [ipv4(last_byte), ipv6(member, index)]
   if last_byte is not 1..=6 or not addresses.all(address => @is_free(address)) { return false }
+  if @ranges.get(last_byte) is some(range) and range.member is some(other) and other != member {
+    return false
+  }
+
   for address in addresses {
     @supersede(address)
     @tenancies.push(Tenancy { address, member, index, made: @hour })
@@ -75,10 +100,33 @@ fn Model.assign(edit self, member: Member) -> Bool {
   var index = 1
   while not @is_free(ipv6(member, index)) { index += 1 }
   for last_byte in 1..=6 {
-    if @connect(member, index, last_byte) { return true }
+    is_its_own = @ranges.get(last_byte) is some(range) and range.member == member
+    if is_its_own and @connect(member, index, last_byte) { return true }
+  }
+
+  for last_byte in 1..=6 {
+    if not @ranges.has(last_byte) and @connect(member, index, last_byte) { return true }
   }
 
   false
+}
+
+fn Model.reserve(edit self, first: Int, last: Int, member: Member?) -> Bool {
+  if not 1 <= first <= last <= 6 { return false }
+  for last_byte in first..=last {
+    is_taken =
+      @tenancies.any(t => t.address == ipv4(last_byte) and t.ended is none and t.member != member)
+    if @ranges.has(last_byte) or (member is not none and is_taken) { return false }
+  }
+
+  for last_byte in first..=last { @ranges[last_byte] = Range { first, last, member } }
+  true
+}
+
+fn Model.lift(edit self, last_byte: Int) -> Bool {
+  lifted = @ranges.get(last_byte) else return false
+  @ranges.retain((_, range) => range != lifted)
+  true
 }
 
 fn Model.end(edit self, matches: fn(Tenancy) -> Bool) -> Bool {
@@ -110,6 +158,8 @@ fn Model.perform(edit self, step: Step) -> Bool {
     :disconnect(member, index) => @end(t => t.member == member and t.index == index)
     :release_ipv4(last_byte) => @release(ipv4(last_byte))
     :release_ipv6(member, index) => @release(ipv6(member, index))
+    :reserve(first, last, member) => @reserve(first, last, member)
+    :lift(last_byte) => @lift(last_byte)
     :wait(hours) => {
       @hour += hours
       true
@@ -131,16 +181,26 @@ fn perform(edit lan: Lan, step: Step, now: Moment) {
       _ = lan.disconnect(Connection { number: member.number, index }, now)
     :release_ipv4(last_byte) => _ = lan.release_early(ip(ipv4(last_byte)), now)
     :release_ipv6(member, index) => _ = lan.release_early(ip(ipv6(member, index)), now)
+    :reserve(first, last, member) => {
+      reserved_for: ReservedFor = if member is some(m) { :network(m.number) } else { :no_network }
+      _ = lan.reserve(ip(ipv4(first)), ip(ipv4(last)), reserved_for, "")
+    }
+    :lift(last_byte) => _ = lan.lift_reservation(ip(ipv4(last_byte)))
     :wait(_) => {}
     :restart => lan = json.decode<Lan>(json.encode(lan))
   }
+}
+
+fn describe_reservation(reservation: Reservation) -> Text {
+  who = if reservation.reserved_for is :network(number) { "{number}" } else { "nobody" }
+  "{reservation.first} to {reservation.last} for {who}"
 }
 
 fn describe(lan: Lan, address: Str, now: Moment) -> Text {
   match lan.status(ip(address), now) {
     :free => "free"
     :unassignable => "unassignable"
-    :reserved(_) => "reserved"
+    :reserved(reservation) => "reserved {describe_reservation(reservation)}"
     :assigned(made) => "assigned to {made.connection.number} {made.connection.index}"
     :held(hold) => {
       end = (lan.end_of(hold) - Moment.epoch()) / 1h
@@ -166,12 +226,23 @@ test "a Lan agrees with the model after every step" (steps: List<Step>) {
 
     var assigned = 0, held = 0
     for address in Set.of(model.tenancies.map(t => t.address)) {
-      expected = model.describe(address)
+      expected = model.status_of(address)
       expect describe(lan, address, now) == expected
       assigned += Int(expected.starts_with("assigned"))
       held += Int(expected.starts_with("held"))
     }
 
     expect 2 * lan.assignments().size == assigned and lan.holds(now).size == held
+
+    var listed = List<Text>()
+    for last_byte in 1..=6 {
+      address = ipv4(last_byte)
+      expected = model.reservation_of(last_byte)
+      expect describe(lan, address, now) == model.status_of(address)
+      expect (lan.reservation_of(ip(address)).map(describe_reservation) else "none") == expected
+      if expected != "none" { listed.push_unique(expected) }
+    }
+
+    expect lan.reservations().map(describe_reservation) == listed
   }
 }
