@@ -475,8 +475,9 @@ fn Lan.lowest_free_unreserved(self, now: Moment) -> Addr? {
 }
 
 fn Lan.lowest_free_in(self, first: u32, last: u32, now: Moment) -> Addr? {
+  // This doesn't ask `obstacle`, since a refusal for each address makes the search a third slower.
   for host in first..=last {
-    if @obstacle(:v4(host), now) is none { return :v4(host) }
+    if not @assigned.has(:v4(host)) and @hold_on(:v4(host), now) is none { return :v4(host) }
   }
 
   none
