@@ -4,8 +4,8 @@ part saving
 
 import addr { Addr }
 import ./interface_id { Connection, Index, NetworkNumber, max_index }
-import ./prefixes { Prefixes, decode_undoes_encode, prefix_reads_back }
-import ./reservations { Reservation, Reservations, ReservedFor }
+import ./prefixes { Prefixes, decode_undoes_encode, is_lower, prefix_reads_back }
+import ./reservations { Reservation, Reservations, ReservedFor, are_in_order, could_be_made }
 
 // The two addresses of one connection.
 pub data Assignment { connection: Connection, ipv4: Addr, ipv6: Addr }
@@ -43,6 +43,8 @@ pub type Lan {
   claim every _, entry in @assigned { fits(@prefixes, entry) }
   claim every address, hold in @freed { hold.address == address and not @assigned.has(address) }
   claim every _, hold in @freed { was_assignable(@prefixes, hold) }
+  claim every reservation in @reserved.all { is_inside(@prefixes, reservation) }
+  claim every address, entry in @assigned { @reserved.allow(address, entry.connection.number) }
 
   // These bind a method that's added later too. The exceptions have claims of their own, and one
   // that's added to them belongs in proved.stet's `Call`, which proves the rules for it.
@@ -52,12 +54,19 @@ pub type Lan {
     @keeps_holds_of(old self)
   }
 
+  claim every pub method except [assign, assign_exactly] { (old self).keeps_owners_of(self) }
+  claim every pub method except [reserve, lift_reservation] { identical(@reserved, old @reserved) }
+
 spec fn fits(prefixes: Prefixes, entry: Entry) -> Bool {
   prefixes.is_ipv4_host(entry.ipv4) and entry.ipv6 == prefixes.encode(entry.connection)
 }
 
 spec fn was_assignable(prefixes: Prefixes, hold: Hold) -> Bool {
   prefixes.is_ipv4_host(hold.address) or hold.address == prefixes.encode(hold.connection)
+}
+
+spec fn is_inside(prefixes: Prefixes, reservation: Reservation) -> Bool {
+  prefixes.is_ipv4_host(reservation.first) and prefixes.is_ipv4_host(reservation.last)
 }
 
 // A `reserved` address is neither assigned nor held. An `unassignable` one is outside the prefixes,
@@ -116,6 +125,8 @@ pub fn Lan.new(prefixes: Prefixes, cool_off: Duration) -> Lan fails NegativeCool
     }
   }
 
+  claim if succeeds { result.reservations().is_empty() }
+
   if cool_off < 0s { fail NegativeCoolOff {} }
   Lan { prefixes, cool_off, assigned: Map(), freed: Map(), reserved: Reservations() }
 }
@@ -134,9 +145,14 @@ pub fn Lan.status(self, address: Addr, now: Moment) -> Status {
   claim match result {
     :assigned(assignment) => @assignment_of(address) == assignment
     :held(hold) => @is_holding(hold, now) and hold.address == address
-    :reserved(_) => @is_free(address, now)
-    :free => @is_free(address, now) and is_for_members(@prefixes, address)
-    :unassignable => @is_free(address, now) and not is_for_members(@prefixes, address)
+    :reserved(reservation) =>
+      @is_free(address, now) and @reserved.all.has(reservation) and reservation.includes(address)
+    :free => @is_free(address, now)
+      and is_for_members(@prefixes, address)
+      and not @reserved.include(address)
+    :unassignable => @is_free(address, now)
+      and not is_for_members(@prefixes, address)
+      and not @reserved.include(address)
   }
 
   prove every connection: Connection {
@@ -190,10 +206,21 @@ pub fn Lan.holds(self, now: Moment) -> List<Hold> {
 }
 
 // Returns the reservations, in order of address.
-pub fn Lan.reservations(self) -> List<Reservation> { @reserved.all }
+pub fn Lan.reservations(self) -> List<Reservation> {
+  claim result == @reserved.all and are_in_order(result)
+
+  @reserved.all
+}
 
 // Returns the reservation that covers this address, even if the address is assigned or held.
-pub fn Lan.reservation_of(self, address: Addr) -> Reservation? { @reserved.covering(address) }
+pub fn Lan.reservation_of(self, address: Addr) -> Reservation? {
+  claim if result is some(found) { @reserved.all.has(found) and found.includes(address) }
+  claim every each in @reserved.all {
+    if each.includes(address) { result == each }
+  }
+
+  @reserved.covering(address)
+}
 
 // Returns the first moment at which a held address is free.
 pub fn Lan.end_of(self, hold: Hold) -> Moment {
@@ -214,9 +241,9 @@ pub fn Lan.assign(edit self, number: NetworkNumber, now: Moment) -> Assignment f
   }
 
   claim if succeeds {
-    (old self).has_no_ipv4_below(result.ipv4, now)
+    (old self).is_first_choice(result.ipv4, number, now)
       and (old self).has_no_index_below(result.connection, now)
-  } else if (old self).has_free_ipv4(now) {
+  } else if (old self).has_free_ipv4(number, now) {
     fails :no_index_left(named) and named == number
   } else {
     fails :no_ipv4_left
@@ -226,8 +253,7 @@ pub fn Lan.assign(edit self, number: NetworkNumber, now: Moment) -> Assignment f
   connection = @lowest_free_connection(number, now) else fail :no_index_left(number)
 
   // Those two are the room that the first claim asks for.
-  prove ipv4 is :v4(host) and @prefixes.is_ipv4_host(:v4(host)) and @is_free(:v4(host), now)
-  prove @has_free_ipv4(now) and @has_free_index(number, now)
+  prove @has_free_ipv4(number, now) and @has_free_index(number, now)
   @assign_exactly(connection, ipv4, now)
 }
 
@@ -237,12 +263,17 @@ pub fn Lan.assign_exactly(edit self, connection: Connection, ipv4: Addr, now: Mo
     fails Refusal {
   claim succeeds
     == (@prefixes.is_ipv4_host(ipv4)
+      and @reserved.allow(ipv4, connection.number)
       and (old self).is_free(ipv4, now)
       and (old self).is_free(@prefixes.encode(connection), now))
   claim if succeeds {
     result.connection == connection and result.ipv4 == ipv4 and @only_added(old self, result, now)
   } else {
     identical(self, old self)
+  }
+
+  claim if not @reserved.allow(ipv4, connection.number) {
+    fails :reserved(named, other) and named == ipv4 and @reserved.keep(ipv4, :network(other))
   }
 
   if not @prefixes.is_ipv4_host(ipv4) { fail :unassignable(ipv4) }
@@ -346,6 +377,24 @@ pub fn Lan.reserve(
   reserved_for: ReservedFor,
   label: Str,
 ) -> Reservation fails Refusal {
+  spec wanted = Reservation { first, last, reserved_for, label }
+  claim if not @prefixes.is_ipv4_host(first) {
+    fails :unassignable(named) and named == first
+  } else if not @prefixes.is_ipv4_host(last) {
+    fails :unassignable(named) and named == last
+  } else if is_lower(last, first) {
+    fails :backwards(from, to) and from == first and to == last
+  } else if not (old @reserved).are_clear_of(first, last) {
+    fails :already_reserved(named) and (old @reserved).is_lowest_overlapping(named, first, last)
+  } else if not (old self).has_nobody_barred_by(wanted) {
+    fails :in_use(named) and (old self).is_lowest_barred_by(named, wanted)
+  } else {
+    succeeds and result == wanted and @reserved.only_added(old @reserved, wanted)
+  }
+
+  claim if fails { identical(self, old self) }
+  claim identical(@assigned, old @assigned) and identical(@freed, old @freed)
+
   if not @prefixes.is_ipv4_host(first) { fail :unassignable(first) }
   if not @prefixes.is_ipv4_host(last) { fail :unassignable(last) }
   if last.is_before(first) { fail :backwards(first, last) }
@@ -359,12 +408,27 @@ pub fn Lan.reserve(
 
 // Lifts the whole of the reservation that covers this address, and returns it. No cool-off starts.
 pub fn Lan.lift_reservation(edit self, address: Addr) -> Reservation fails Refusal {
+  claim succeeds == (old @reserved).include(address)
+  claim if succeeds {
+    result.includes(address) and (old @reserved).only_added(@reserved, result)
+  } else {
+    identical(self, old self)
+  }
+
+  claim identical(@assigned, old @assigned) and identical(@freed, old @freed)
+
   @reserved.remove(address) else fail :not_reserved(address)
 }
 
 // Returns the lowest address in a network's reservation that another network has. It goes through
 // the assignments, since the range may be far longer.
 fn Lan.lowest_barred_by(self, reservation: Reservation) -> Addr? {
+  claim if result is some(address) {
+    @is_lowest_barred_by(address, reservation)
+  } else {
+    @has_nobody_barred_by(reservation)
+  }
+
   var lowest: Addr? = none
   for address, entry in @assigned {
     if reservation.covers(address)
@@ -443,15 +507,25 @@ fn Lan.hold_on(self, address: Addr, now: Moment) -> Hold? {
 
 fn Lan.lowest_free_ipv4(self, number: NetworkNumber, now: Moment) -> Addr? {
   claim if result is some(ipv4) {
-    @prefixes.is_ipv4_host(ipv4) and @is_free(ipv4, now) and @has_no_ipv4_below(ipv4, now)
+    @prefixes.is_ipv4_host(ipv4)
+      and @is_free(ipv4, now)
+      and @is_first_choice(ipv4, number, now)
+      and @reserved.allow(ipv4, number)
   }
 
-  claim if result is none { not @has_free_ipv4(now) }
+  claim (result is not none) == @has_free_ipv4(number, now)
 
   @lowest_free_reserved_for(number, now) else @lowest_free_unreserved(now)
 }
 
 fn Lan.lowest_free_reserved_for(self, number: NetworkNumber, now: Moment) -> Addr? {
+  claim if result is some(ipv4) { @is_free_in_own(ipv4, number, now) }
+  claim every host: u32 {
+    if @is_free_in_own(:v4(host), number, now) {
+      result is some(ipv4) and not is_lower(:v4(host), ipv4)
+    }
+  }
+
   for reservation in @reserved.all {
     if reservation.reserved_for != :network(number) { continue }
     (first, last) = reservation.hosts()
@@ -463,9 +537,28 @@ fn Lan.lowest_free_reserved_for(self, number: NetworkNumber, now: Moment) -> Add
 
 // Searches the gaps around the reservations, so that a long one is passed in a single step.
 fn Lan.lowest_free_unreserved(self, now: Moment) -> Addr? {
+  claim if result is some(ipv4) { @is_free_and_unreserved(ipv4, now) }
+  claim every host: u32 {
+    if @is_free_and_unreserved(:v4(host), now) {
+      result is some(ipv4) and not is_lower(:v4(host), ipv4)
+    }
+  }
+
   (first_host, last_host) = @prefixes.ipv4_hosts()
   var gap_start = first_host
-  for reservation in @reserved.all {
+  for at, reservation in @reserved.all {
+    invariant gap_start >= first_host and every i in 0..@reserved.all.size {
+      if i < at {
+        is_lower(@reserved.all[i].last, :v4(gap_start))
+      } else {
+        not is_lower(@reserved.all[i].first, :v4(gap_start))
+      }
+    }
+
+    invariant every host: u32 {
+      if host < gap_start { not @is_free_and_unreserved(:v4(host), now) }
+    }
+
     (first, last) = reservation.hosts()
     if @lowest_free_in(gap_start, first - 1, now) is some(ipv4) { return ipv4 }
     gap_start = last + 1
@@ -475,6 +568,16 @@ fn Lan.lowest_free_unreserved(self, now: Moment) -> Addr? {
 }
 
 fn Lan.lowest_free_in(self, first: u32, last: u32, now: Moment) -> Addr? {
+  claim if result is some(ipv4) {
+    ipv4 is :v4(host) and first <= host <= last and @is_free(ipv4, now)
+  }
+
+  claim every host: u32 {
+    if first <= host <= last and @is_free(:v4(host), now) {
+      result is some(ipv4) and not is_lower(:v4(host), ipv4)
+    }
+  }
+
   // This doesn't ask `obstacle`, since a refusal for each address makes the search a third slower.
   for host in first..=last {
     if not @assigned.has(:v4(host)) and @hold_on(:v4(host), now) is none { return :v4(host) }
@@ -531,19 +634,17 @@ spec fn is_for_members(prefixes: Prefixes, address: Addr) -> Bool {
     or any connection: Connection { prefixes.encode(connection) == address }
 }
 
-// Addresses are in numeric order, with IPv4 first.
-spec fn is_lower(a: Addr, b: Addr) -> Bool { rank(a) < rank(b) }
-
-spec fn rank(address: Addr) -> Int {
-  match address {
-    :v4(number) => Int(number)
-    :v6(high, low) => (1 << 32) + Int(high) * (1 << 64) + Int(low)
-  }
+spec fn Lan.is_free_in_own(self, address: Addr, number: NetworkNumber, now: Moment) -> Bool {
+  @is_free(address, now) and @reserved.keep(address, :network(number))
 }
 
-spec fn Lan.has_free_ipv4(self, now: Moment) -> Bool {
+spec fn Lan.is_free_and_unreserved(self, address: Addr, now: Moment) -> Bool {
+  @prefixes.is_ipv4_host(address) and @is_free(address, now) and not @reserved.include(address)
+}
+
+spec fn Lan.has_free_ipv4(self, number: NetworkNumber, now: Moment) -> Bool {
   any host: u32 {
-    @prefixes.is_ipv4_host(:v4(host)) and @is_free(:v4(host), now)
+    @is_free_in_own(:v4(host), number, now) or @is_free_and_unreserved(:v4(host), now)
   }
 }
 
@@ -553,11 +654,18 @@ spec fn Lan.has_free_index(self, number: NetworkNumber, now: Moment) -> Bool {
   }
 }
 
-spec fn Lan.has_no_ipv4_below(self, ipv4: Addr, now: Moment) -> Bool {
+// It's the lowest free address that's reserved for the network, or if there's none, the lowest
+// that's in no reservation.
+spec fn Lan.is_first_choice(self, ipv4: Addr, number: NetworkNumber, now: Moment) -> Bool {
   opaque
-  every host: u32 {
-    if is_lower(:v4(host), ipv4) and @prefixes.is_ipv4_host(:v4(host)) {
-      not @is_free(:v4(host), now)
+  if @is_free_in_own(ipv4, number, now) {
+    every host: u32 {
+      if @is_free_in_own(:v4(host), number, now) { not is_lower(:v4(host), ipv4) }
+    }
+  } else {
+    @is_free_and_unreserved(ipv4, now) and every host: u32 {
+      not @is_free_in_own(:v4(host), number, now)
+        and if @is_free_and_unreserved(:v4(host), now) { not is_lower(:v4(host), ipv4) }
     }
   }
 }
@@ -570,7 +678,19 @@ spec fn Lan.has_no_index_below(self, connection: Connection, now: Moment) -> Boo
 }
 
 spec fn Lan.has_room_for(self, number: NetworkNumber, now: Moment) -> Bool {
-  @has_free_ipv4(now) and @has_free_index(number, now)
+  @has_free_ipv4(number, now) and @has_free_index(number, now)
+}
+
+spec fn Lan.has_nobody_barred_by(self, reservation: Reservation) -> Bool {
+  every address, entry in @assigned { not reservation.bars(address, entry.connection.number) }
+}
+
+spec fn Lan.is_lowest_barred_by(self, lowest: Addr, reservation: Reservation) -> Bool {
+  @owner(lowest) is some(owner)
+    and reservation.bars(lowest, owner.number)
+    and every address, entry in @assigned {
+      if reservation.bars(address, entry.connection.number) { not is_lower(address, lowest) }
+    }
 }
 
 spec fn Lan.has_settings_of(self, other: Lan) -> Bool {

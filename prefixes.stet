@@ -145,3 +145,13 @@ fn as_number(address: Addr) -> U128 {
     :v6(high, low) => U128 { high, low }
   }
 }
+
+// Addresses are in numeric order, with IPv4 first.
+internal spec fn is_lower(a: Addr, b: Addr) -> Bool { rank(a) < rank(b) }
+
+spec fn rank(address: Addr) -> Int {
+  match address {
+    :v4(number) => Int(number)
+    :v6(high, low) => (1 << 32) + Int(high) * (1 << 64) + Int(low)
+  }
+}

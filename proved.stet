@@ -6,15 +6,19 @@ import json
 import ./interface_id { Connection, NetworkNumber }
 import ./lan { Lan, SavedLan, loading_undoes_saving }
 import ./prefixes
+import ./reservations { ReservedFor }
 
-// Every call that may end a connection or a hold, and a restart, which saves the Lan and loads it.
-// The claims on Lan make any other method keep both, so it can't break the laws below.
+// Every call that may change a connection or a reservation or end a hold, and a restart, which
+// saves the Lan and loads it. The claims on Lan stop any other method from doing so, so it can't
+// break the laws below.
 pub type Call =
   | assign(NetworkNumber)
   | assign_exactly(Connection, Addr)
   | leave(NetworkNumber)
   | disconnect(Connection)
   | release_early(Addr)
+  | reserve(Addr, Addr, ReservedFor, Text)
+  | lift_reservation(Addr)
   | restart
 
 // The times of a list of steps needn't be in order.
@@ -29,6 +33,8 @@ fn perform(edit lan: Lan, step: Step) -> Bool {
       :leave(number) => _ = lan.leave(number, step.now)
       :disconnect(connection) => _ = lan.disconnect(connection, step.now)
       :release_early(address) => _ = lan.release_early(address, step.now)
+      :reserve(first, last, whom, label) => _ = lan.reserve(first, last, whom, label)
+      :lift_reservation(address) => _ = lan.lift_reservation(address)
       :restart => restart(edit lan)
     }
   } catch _ {
@@ -45,6 +51,8 @@ fn restart(edit lan: Lan) {
       and lan.made_at(address) == (old lan).made_at(address)
       and lan.freed_at(address) == (old lan).freed_at(address)
   }
+
+  claim lan.reservations() == (old lan).reservations()
 
   proof loading_undoes_saving(lan)
   lan = Lan.from_stand_in(lan.stand_in()) else panic("a saved Lan always loads")

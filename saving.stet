@@ -59,9 +59,9 @@ pub Lan is StandIn {
 
 // Returns false if the LAN couldn't have made all of these.
 fn Lan.load_assignments(edit self, listed: [Entry]) -> Bool {
-  proved require @assigned.is_empty() and @freed.is_empty()
+  proved require @assigned.is_empty() and @freed.is_empty() and @reserved.all.is_empty()
   claim result == (entries_are_apart(listed) and every entry in listed { fits(@prefixes, entry) })
-  claim @has_settings_of(old self) and @freed.is_empty()
+  claim @has_settings_of(old self) and @freed.is_empty() and @reserved.all.is_empty()
   claim if result { @has_entries(listed) }
 
   for at, entry in listed {
@@ -87,7 +87,9 @@ fn Lan.load_holds(edit self, listed: [Hold]) -> Bool {
       was_assignable(@prefixes, hold) and not @assigned.has(hold.address)
     })
 
-  claim @has_settings_of(old self) and identical(@assigned, old @assigned)
+  claim @has_settings_of(old self)
+    and identical(@assigned, old @assigned)
+    and identical(@reserved, old @reserved)
   claim if result { @has_holds(listed) }
 
   for at, hold in listed {
@@ -108,6 +110,16 @@ fn Lan.load_holds(edit self, listed: [Hold]) -> Bool {
 // Returns false if the LAN couldn't have made all of these beside its assignments. Calling
 // `reserve` for each would go through all the assignments each time.
 fn Lan.load_reservations(edit self, listed: [Reservation]) -> Bool {
+  claim result
+    == (could_be_made(listed) and every reservation in listed {
+      is_inside(@prefixes, reservation) and @has_nobody_barred_by(reservation)
+    })
+
+  claim @has_settings_of(old self)
+    and identical(@assigned, old @assigned)
+    and identical(@freed, old @freed)
+  claim if result { @reserved.are(listed) }
+
   if not listed.all(r => @prefixes.is_ipv4_host(r.first) and @prefixes.is_ipv4_host(r.last)) {
     return false
   }
@@ -140,14 +152,21 @@ proof fn a_file_describes_one_lan(saved: SavedLan, a: Lan, b: Lan) {
   prove every address, hold in a.freed { b.freed.get(address) == hold }
   prove every address, hold in b.freed { a.freed.get(address) == hold }
   prove a.freed == b.freed
+
+  same_members_sorted(a.reserved.all, b.reserved.all, (x, y) => is_lower(x.first, y.first))
 }
 
-// The Lan has the file's settings, assignments and holds, and no others.
+// The Lan has the file's settings, assignments, holds and reservations, and no others.
 spec fn SavedLan.describes(self, lan: Lan) -> Bool {
   @names(lan.prefixes)
     and @cool_off_seconds == lan.cool_off
     and lan.has_entries(@assignments)
     and lan.has_holds(@holds)
+    and if @reservations is some(listed) {
+      lan.reserved.are(listed)
+    } else {
+      lan.reserved.all.is_empty()
+    }
 }
 
 spec fn SavedLan.names(self, prefixes: Prefixes) -> Bool {
@@ -171,12 +190,20 @@ spec fn Lan.has_holds(self, listed: [Hold]) -> Bool {
     and every _, hold in @freed { listed.has(hold) }
 }
 
-// The file lists each address once, as a LAN with these prefixes would assign it.
+// The file lists each address once, as a LAN with these prefixes would assign it, and that LAN
+// could have made its reservations.
 spec fn SavedLan.is_valid_under(self, prefixes: Prefixes) -> Bool {
   @cool_off_seconds >= 0s
     and entries_are_apart(@assignments)
     and holds_are_apart(@holds)
     and (every entry in @assignments { fits(prefixes, entry) })
+    and (if @reservations is some(listed) {
+      could_be_made(listed) and every reservation in listed {
+        is_inside(prefixes, reservation) and every entry in @assignments {
+          not reservation.bars(entry.ipv4, entry.connection.number)
+        }
+      }
+    })
     and every hold in @holds {
       was_assignable(prefixes, hold) and every other in @assignments {
         hold.address != other.ipv4 and hold.address != other.ipv6
