@@ -249,6 +249,8 @@ pub fn Lan.assign(edit self, number: NetworkNumber, now: Moment) -> Assignment f
     fails :no_ipv4_left
   }
 
+  claim if succeeds { not @reserved.keep(result.ipv4, :no_network) }
+
   ipv4 = @lowest_free_ipv4(number, now) else fail :no_ipv4_left
   connection = @lowest_free_connection(number, now) else fail :no_index_left(number)
 
@@ -514,6 +516,7 @@ fn Lan.lowest_free_ipv4(self, number: NetworkNumber, now: Moment) -> Addr? {
   }
 
   claim (result is not none) == @has_free_ipv4(number, now)
+  claim if result is some(ipv4) { not @reserved.keep(ipv4, :no_network) }
 
   @lowest_free_reserved_for(number, now) else @lowest_free_unreserved(now)
 }

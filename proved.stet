@@ -6,7 +6,7 @@ import json
 import ./interface_id { Connection, NetworkNumber }
 import ./lan { Lan, SavedLan, loading_undoes_saving }
 import ./prefixes
-import ./reservations { ReservedFor }
+import ./reservations { Reservation, ReservedFor }
 
 // Every call that may change a connection or a reservation or end a hold, and a restart, which
 // saves the Lan and loads it. The claims on Lan stop any other method from doing so, so it can't
@@ -154,6 +154,57 @@ pub fn a_slow_clock_hands_no_new_address_on(
   }
 
   owner
+}
+
+spec fn lifts(call: Call, reservation: Reservation) -> Bool {
+  call is :lift_reservation(address) and reservation.includes(address)
+}
+
+// A reservation stays just as it was made until it's lifted, whoever comes and goes in it.
+pub fn a_reservation_is_kept(edit lan: Lan, reservation: Reservation, steps: [Step]) {
+  proved require lan.reservations().has(reservation)
+  proved require every step in steps { not lifts(step.call, reservation) }
+  claim lan.reservations().has(reservation)
+
+  for step in steps {
+    invariant lan.reservations().has(reservation)
+
+    _ = perform(edit lan, step)
+  }
+}
+
+// This is about every Lan, so it holds after any calls and restarts.
+pub proof fn no_other_network_has_a_reserved_address(lan: Lan, address: Addr) {
+  claim every reservation in lan.reservations() {
+    if reservation.includes(address)
+        and reservation.reserved_for is :network(number)
+        and lan.owner(address) is some(owner) {
+      owner.number == number
+    }
+  }
+}
+
+// An address that's reserved for no network goes to nobody until an operator chooses it.
+pub fn a_spare_address_waits_to_be_chosen(
+  edit lan: Lan,
+  address: Addr,
+  spare: Reservation,
+  steps: [Step],
+) {
+  proved require lan.reservations().has(spare) and spare.reserved_for == :no_network
+  proved require spare.includes(address) and lan.owner(address) is none
+  proved require every step in steps {
+    not lifts(step.call, spare)
+      and not (step.call is :assign_exactly(_, chosen) and chosen == address)
+  }
+
+  claim lan.owner(address) is none
+
+  for step in steps {
+    invariant lan.reservations().has(spare) and lan.owner(address) is none
+
+    _ = perform(edit lan, step)
+  }
 }
 
 pub proof fn an_assigned_address_is_inside_its_prefix(lan: Lan, address: Addr) {

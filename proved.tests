@@ -34,3 +34,23 @@ test "the laws about a wrong clock apply to a real history" {
     == connection(64496, 1)
   expect lan.owner(address) is none
 }
+
+test "the laws about reservations apply to a real history" {
+  var lan = lan_of("192.0.2.0/29")
+  address = ip("192.0.2.1")
+  spare = lan.reserve(address, ip("192.0.2.2"), :no_network, "reseller")
+  steps = [
+    Call.reserve(ip("192.0.2.3"), ip("192.0.2.3"), :network(64496), "on order"),
+    Call.assign(64496),
+    Call.restart,
+    Call.assign_exactly(connection(64497, 1), ip("192.0.2.2")),
+    Call.lift_reservation(ip("192.0.2.3")),
+    Call.leave(64497),
+  ].map(call => Step { call, now: start })
+
+  a_spare_address_waits_to_be_chosen(edit lan, address, spare, steps)
+  expect lan.owner(address) is none and lan.owner(ip("192.0.2.3")) == connection(64496, 1)
+
+  a_reservation_is_kept(edit lan, spare, steps)
+  expect lan.reservations() == [spare]
+}
