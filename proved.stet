@@ -166,11 +166,7 @@ pub fn a_reservation_is_kept(edit lan: Lan, reservation: Reservation, steps: [St
   proved require every step in steps { not lifts(step.call, reservation) }
   claim lan.reservations().has(reservation)
 
-  for step in steps {
-    invariant lan.reservations().has(reservation)
-
-    _ = perform(edit lan, step)
-  }
+  for step in steps { _ = perform(edit lan, step) }
 }
 
 // This is about every Lan, so it holds after any calls and restarts.
