@@ -35,20 +35,56 @@ Its IPv4 address is any in the prefix but the first and the last, which takes a 
 | `Prefixes.parse(ipv4, ipv6)` | Reads a LAN's two prefixes. |
 | `prefixes.encode(connection)`, `prefixes.decode(address)` | Convert between a connection and its IPv6 address, whether or not it's assigned. |
 | `Lan.new(prefixes, cool_off)` | Makes an empty LAN. |
-| `lan.assign(number, now)` | Adds a connection, with the lowest free IPv4 address and the member's lowest free index. |
+| `lan.assign(number, now)` | Adds a connection, with the member's lowest free index. It gets the lowest free IPv4 address that's reserved for the member, or else the lowest that's in no reservation. |
 | `lan.assign_exactly(connection, ipv4, now)` | Adds a connection that you choose, as when you enter existing members or reconnect one. |
 | `lan.leave(number, now)`, `lan.disconnect(connection, now)` | End all of a member's connections, or one, and hold their addresses. Refused if `now` is before one of them was made. |
 | `lan.release_early(address, now)` | **Ends the hold on one address before its cool-off does.** |
+| `lan.reserve(first, last, reserved_for, label)` | Reserves a range of IPv4 addresses, with both ends included, for `:network(number)` or `:no_network`. |
+| `lan.lift_reservation(address)` | Lifts the whole reservation that covers an address, and returns it. No cool-off starts. |
+| `lan.reservations()`, `lan.reservation_of(address)` | List the reservations in order of address, and say which covers an address, whatever its status. |
 | `lan.owner(address)` | Returns the connection that has an IPv4 or IPv6 address. |
-| `lan.status(address, now)` | Says whether an address is free, assigned, held or unassignable. |
+| `lan.status(address, now)` | Says whether an address is free, assigned, held, reserved or unassignable. It's only `reserved` while it's neither assigned nor held. |
 | `lan.assignments()`, `lan.is_member(number)` | Say who is connected. |
 | `lan.holds(now)`, `lan.end_of(hold)` | Say what's held, and until when. |
 
-A change that isn't allowed fails with a `Refusal`, which says why. `assign`, `leave` and `disconnect` take time in proportion to the number of addresses in use, which is a few milliseconds on a full /16.
+A change that isn't allowed fails with a `Refusal`, which says why. `assign`, `leave`, `disconnect` and `reserve` take time in proportion to the number of addresses in use, which is a few milliseconds on a full /16. `assign`, `reserve` and `lift_reservation` may also go through the list of reservations, but a range's length costs nothing.
 
 Keep a LAN between runs with `json.encode(lan)` and `json.decode<Lan>(text)`, and save it before you tell a member its addresses. A Lan is a plain value, so two copies of one give out the same addresses: let only one tool at a time load, change and save the file. `json.decode` skips a field that the package doesn't know, and the next save loses it. To refuse such a file, load it with `json.decode_saved<Lan>`.
 
-To widen the IPv4 prefix or change the cool-off, edit the saved file. The new cool-off then applies to the holds that are in it. Don't enter the members into a new Lan, which would have none of the holds.
+To widen the IPv4 prefix or change the cool-off, edit the saved file. The new cool-off then applies to the holds that are in it. Don't enter the members into a new Lan, which would have none of the holds or reservations.
+
+## Reservations
+To keep the first nine addresses for route servers, reserve them for the route servers' network number:
+
+```stet
+import addr
+import ix/peering { Lan, Prefixes }
+
+fn ip(text: Str) -> addr.Addr { addr.parse(text) else panic("not an address") }
+
+fn main() {
+  var lan = Lan.new(Prefixes.parse("192.0.2.0/24", "2001:db8::/64"), 90 * 24h)
+  _ = lan.reserve(ip("192.0.2.1"), ip("192.0.2.9"), :network(64500), "route servers")
+  _ = lan.reserve(ip("192.0.2.10"), ip("192.0.2.19"), :no_network, "reseller")
+
+  Console.print("{lan.assign(64496, Clock.now()).ipv4}")  // 192.0.2.20, past both ranges
+  Console.print("{lan.assign(64500, Clock.now()).ipv4}")  // 192.0.2.1, for a route server
+}
+```
+
+No other network can have an address that's reserved for a network, even by `assign_exactly`, which gives that reason before "already assigned" or "held". One that's reserved for `:no_network` is only given out by `assign_exactly`, and can go to any network. If the only free addresses are reserved, and not for the member, `assign` is refused as on a full LAN.
+
+`reserve` is refused for the first of these that applies:
+1. An end isn't one of the LAN's IPv4 addresses for members: `:unassignable(address)`, with the first end if both are wrong.
+2. The last address is below the first: `:backwards(first, last)`.
+3. It overlaps a reservation: `:already_reserved(reservation)`, with the lowest of those.
+4. It's for a network, and another network has an address in it: `:in_use(address)`, with the lowest such address.
+
+Otherwise it may cover addresses that are assigned or held, and they stay so. A hold also binds the network for which the address is reserved. A reservation doesn't make its network a member or affect IPv6. It never expires or merges, and outlasts the connections in it and any early release.
+
+Reservations are saved with the LAN. A file is refused if they couldn't have been made beside its connections, if one lacks a part, or if the list is null. Files from earlier versions load with none, which leaves two limits:
+- **A file that has lost the whole list can't be told from an older one.** It loads with no reservations, and newcomers then get those addresses.
+- **An earlier version drops the list** if it loads and saves the file, and it gives out reserved addresses. So update all the tools that share a file before you reserve anything.
 
 ## Wrong clocks
 A connection is made at the time that's passed to `assign` or `assign_exactly`, and can't end before it. `disconnect` refuses an earlier time with `:too_early(connection, made_at)`, and accepts that very moment. If `leave` is too early for any of the member's connections, it ends none, and names the one with the latest time, or the lowest index on a tie. No other connection's time counts, so you can enter a leaving late, with its true date.
@@ -86,15 +122,18 @@ These hold for every input, and any series of the calls above on one Lan, with r
 - A connection never ends at a time before the one at which it was made. So, however far back a clock goes, its addresses go to nobody else within a cool-off of that time, unless they're released. Neither covers a connection that was loaded without a time.
 - `leave` and `disconnect` succeed exactly when there's a connection to end, and none that they'd end was made later. If one was, the refusal names the connection and the time that are described above.
 - Every assigned address is inside its prefix, and isn't the prefix's first address or the IPv4 broadcast address.
-- `assign` succeeds whenever an IPv4 address and one of the member's indexes are free, and takes the lowest of each. `assign_exactly` succeeds whenever both addresses are free and are for members. A refused call changes nothing.
+- `assign` succeeds exactly when one of the member's indexes is free, and so is an IPv4 address that's reserved for it or is in no reservation. It takes the lowest index, and the address that's described above. `assign_exactly` succeeds exactly when both addresses are for members and are neither assigned nor held, and the IPv4 one isn't reserved for another network. A refused call changes nothing.
+- While an address is reserved for a network, no other network has it. One that's reserved for no network is only given out by `assign_exactly`.
+- `reserve` is refused for just the four reasons above, in that order, and names what they say. Otherwise it adds that one reservation, which stays as it was made until it's lifted. `lift_reservation` succeeds exactly when a reservation covers the address, and removes and returns just that one. Neither changes a connection or a hold.
 - `leave`, `disconnect` and `release_early` return what they ended, once each, and leave every other address alone.
 - `status` tells the truth about any address. `assignments` lists each assignment once, and `holds` lists just the holds that haven't ended, in order of address. `end_of` is the time of freeing plus the cool-off, or the last Moment if that's sooner.
+- `reservations` lists each reservation once, in order of address, and no two overlap. `reservation_of` finds the one that covers an address, if any does.
 - `Prefixes.parse` accepts exactly a well-formed IPv4 prefix of /30 or wider with an IPv6 one of /72 or wider.
-- Any Lan that's saved loads again, with the same prefixes, cool-off, assignments and holds, and each connection's time or lack of one.
-- Once a file's fields have been read, it loads exactly if its settings are valid and it lists each address once, as the LAN would assign it. The Lan then has all that the file lists, and nothing else.
+- Any Lan that's saved loads again, with the same prefixes, cool-off, assignments, holds and reservations, and each connection's time or lack of one.
+- Once a file's fields have been read, it loads exactly if its settings are valid, it lists each address once, as the LAN would assign it, and its reservations could have been made beside its connections. The Lan then has all that the file lists, and nothing else.
 - The package's own code doesn't panic.
 
-A public method that's added to Lan later has to be proved not to change the prefixes or the cool-off, end a connection or change its time, or drop a hold.
+A public method that's added to Lan later has to be proved not to change the prefixes, the cool-off or the reservations, make or end a connection or change its time, or drop a hold.
 
 ### Where the proofs stop
 - They assume std's claims, and go by the times that you pass.
@@ -103,7 +142,8 @@ A public method that's added to Lan later has to be proved not to change the pre
 - The rule for later methods covers those that edit a Lan in place. That no other function returns or edits one, apart from `Lan.new` and the loader, is only tested. So is that each method that the rule excepts is among the calls above (test/new_calls.sh).
 
 ## What's only tested
-- The saved file's layout, that a file is refused if it's cut short or has lost a field other than `made_at`, or if that isn't a time, and what becomes of an unknown field.
+- The saved file's layout, that a file is refused if it's cut short or has lost a field other than `made_at` or `reservations`, or if the first isn't a time or the second is null, and what becomes of an unknown field.
 - The order of `assignments`, before and after a restart, and of what `leave` returns.
-- The text of each message, and which reason is given for a refusal, except by `assign` and for an ending that's too early.
+- The text of each message, and which reason is given for a refusal, except by `assign` and `reserve`, for an address that's reserved for another network, and for an ending that's too early.
+- A range of millions of addresses is small to save and quick to pass.
 - Each ban stops a build, wherever in the project the call is written (test/ban.sh).
