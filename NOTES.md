@@ -1,8 +1,12 @@
 # Notes
 
+## Open questions about the spec
+- **Can a connection move if its IPv4 address is reserved for its old network?** The ticket's four refusals don't include this, but the move would break rule 11. So it's refused, after those four, and an operator lifts the reservation first. A move could instead hand the reservation over, but that may cover the network's other routers.
+- **And if the address is reserved for no network?** That move is accepted. The address stays with the router that the operator names, so it isn't taken to be given out under rule 12.
+
 ## Rules that must always hold
 1. The network number and index that I read out of an IPv6 address are exactly the ones that it was made from.
-2. Nobody else has my address while I have it, and I keep it until I leave.
+2. Nobody else has my address while I have it, and I keep it until I leave or my connection is moved.
 3. Nobody gets a freed address before its cool-off ends, unless an operator released that address through the marked call.
 4. Every address that I'm given is inside the LAN's prefix, and is never the prefix's first.
 5. If my exchange bans the marked call, tooling that uses it doesn't build.
@@ -15,10 +19,13 @@
 12. An address that's reserved for no network is only given out when an operator chooses it.
 13. Making or lifting a reservation never ends a connection or changes a hold.
 14. A range of millions of addresses costs about as little time and room as a range of one.
+15. After a move, I have the IPv4 address that I had before, and my IPv6 address spells my new number.
+16. The IPv6 address that I gave up in a move is held for a whole cool-off, unless it's released early.
+17. A move changes no other connection, and a refused one changes nothing.
 
 ## Other rules
-- A cool-off runs from the time passed to `leave` or `disconnect`, and the address is free at the very moment that it ends.
-- The cool-off also binds the member who left. One who returns early gets a new index and another IPv4 address, unless an operator releases the old ones.
+- A cool-off runs from the time passed to `leave`, `disconnect` or `move`, and the address is free at the very moment that it ends.
+- The cool-off also binds the member who left. One who returns early gets a new index and another IPv4 address, unless an operator releases the old ones. One who moves back early gets a new index too.
 - A cool-off may be zero, but not negative.
 - No call changes a LAN's prefixes or its cool-off. An operator edits the saved file, as README.md says.
 - The caller stores the LAN, and keeps two tools from changing it at once.
