@@ -88,6 +88,7 @@ pub type Refusal =
   | already_reserved(Reservation)
   | reserved(address: Addr, number: NetworkNumber)
   | not_reserved(Addr)
+  | same_number(Connection)
 
 Refusal is Shown {
   fn text(self) -> Text {
@@ -105,6 +106,8 @@ Refusal is Shown {
       :already_reserved(other) => "{other.first} to {other.last} is already reserved"
       :reserved(address, number) => "{address} is reserved for AS{number}"
       :not_reserved(address) => "{address} isn't reserved"
+      :same_number(connection) =>
+        "AS{connection.number}'s connection {connection.index} already has that network number"
     }
   }
 }
@@ -351,6 +354,22 @@ pub fn Lan.disconnect(edit self, connection: Connection, now: Moment) -> Assignm
   if too_early([ending], now) is some(refusal) { fail refusal }
   @free(connection.number, connection.index, now)
   ending.assignment()
+}
+
+// Ends a connection, and gives its router a new one with another network's lowest free index. The
+// IPv4 address stays with the router, and the old IPv6 address starts its cool-off.
+pub fn Lan.move(edit self, connection: Connection, number: NetworkNumber, now: Moment) -> Assignment
+    fails Refusal {
+  ending = @assigned.get(@prefixes.encode(connection)) else fail :not_connected(connection)
+  if number == connection.number { fail :same_number(connection) }
+  if too_early([ending], now) is some(refusal) { fail refusal }
+  successor = @lowest_free_connection(number, now) else fail :no_index_left(number)
+  if @reserved.barring(ending.ipv4, number) is some(other) { fail :reserved(ending.ipv4, other) }
+
+  // The IPv4 address is taken out too, so that the new connection is listed last.
+  @assigned.retain((_, entry) => entry.connection != connection)
+  @freed[ending.ipv6] = Hold { address: ending.ipv6, connection, freed_at: now }
+  @assign_exactly(successor, ending.ipv4, now)
 }
 
 // Ends the hold on one address, for an urgent reconnection, and returns the hold. The connection's

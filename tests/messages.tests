@@ -34,6 +34,8 @@ test "a refusal names what's in the way" {
   expect message_of(() => lan.disconnect(unused, now)) == "AS64500 has no connection 2"
   expect message_of(() => lan.leave(64496, start - 1h))
     == "AS64496's connection 1 can't end before 2027-01-15T08:00:00.000Z, when it was made"
+  expect message_of(() => lan.move(Connection { number: 64496, index: 1 }, 64496, now))
+    == "AS64496's connection 1 already has that network number"
   expect message_of(() => lan.release_early(ip("2001:db8::6:4496:1"), now))
     == "2001:db8::6:4496:1 isn't being held"
 }
