@@ -23,6 +23,7 @@ type Step =
   | assign_exactly(Member, SmallIndex, LastByte)
   | leave(Member)
   | disconnect(Member, SmallIndex)
+  | move(Member, SmallIndex, Member)
   | release_ipv4(LastByte)
   | release_ipv6(Member, SmallIndex)
   | reserve(LastByte, LastByte, Member?)
@@ -84,21 +85,28 @@ fn Model.supersede(edit self, address: Str) {
 fn Model.connect(edit self, member: Member, index: Int, last_byte: Int) -> Bool {
   addresses = [ipv4(last_byte), ipv6(member, index)]
   if last_byte is not 1..=6 or not addresses.all(address => @is_free(address)) { return false }
-  if @ranges.get(last_byte) is some(range) and range.member is some(other) and other != member {
-    return false
-  }
-
-  for address in addresses {
-    @supersede(address)
-    @tenancies.push(Tenancy { address, member, index, made: @hour })
-  }
-
+  if @is_kept_from(member, last_byte) { return false }
+  for address in addresses { @give(address, member, index) }
   true
 }
 
-fn Model.assign(edit self, member: Member) -> Bool {
+fn Model.is_kept_from(self, member: Member, last_byte: Int) -> Bool {
+  @ranges.get(last_byte) is some(range) and range.member is some(other) and other != member
+}
+
+fn Model.give(edit self, address: Str, member: Member, index: Int) {
+  @supersede(address)
+  @tenancies.push(Tenancy { address, member, index, made: @hour })
+}
+
+fn Model.lowest_free_index(self, member: Member) -> Int {
   var index = 1
   while not @is_free(ipv6(member, index)) { index += 1 }
+  index
+}
+
+fn Model.assign(edit self, member: Member) -> Bool {
+  index = @lowest_free_index(member)
   for last_byte in 1..=6 {
     is_its_own = @ranges.get(last_byte) is some(range) and range.member == member
     if is_its_own and @connect(member, index, last_byte) { return true }
@@ -143,6 +151,21 @@ fn Model.end(edit self, matches: fn(Tenancy) -> Bool) -> Bool {
   has_ended
 }
 
+fn Model.move(edit self, from: Member, index: Int, to: Member) -> Bool {
+  for last_byte in 1..=6 {
+    if @describe(ipv4(last_byte)) != "assigned to {from.number} {index}" { continue }
+    if to == from or @is_kept_from(to, last_byte) { return false }
+    if not @end(t => t.member == from and t.index == index) { return false }
+
+    new_index = @lowest_free_index(to)
+    @give(ipv4(last_byte), to, new_index)
+    @give(ipv6(to, new_index), to, new_index)
+    return true
+  }
+
+  false
+}
+
 fn Model.release(edit self, address: Str) -> Bool {
   if not @describe(address).starts_with("held") { return false }
   @supersede(address)
@@ -156,6 +179,7 @@ fn Model.perform(edit self, step: Step) -> Bool {
     :assign_exactly(member, index, last_byte) => @connect(member, index, last_byte)
     :leave(member) => @end(t => t.member == member)
     :disconnect(member, index) => @end(t => t.member == member and t.index == index)
+    :move(from, index, to) => @move(from, index, to)
     :release_ipv4(last_byte) => @release(ipv4(last_byte))
     :release_ipv6(member, index) => @release(ipv6(member, index))
     :reserve(first, last, member) => @reserve(first, last, member)
@@ -179,6 +203,8 @@ fn perform(edit lan: Lan, step: Step, now: Moment) {
     :leave(member) => _ = lan.leave(member.number, now)
     :disconnect(member, index) =>
       _ = lan.disconnect(Connection { number: member.number, index }, now)
+    :move(from, index, to) =>
+      _ = lan.move(Connection { number: from.number, index }, to.number, now)
     :release_ipv4(last_byte) => _ = lan.release_early(ip(ipv4(last_byte)), now)
     :release_ipv6(member, index) => _ = lan.release_early(ip(ipv6(member, index)), now)
     :reserve(first, last, member) => {
@@ -233,6 +259,8 @@ test "a Lan agrees with the model after every step" (steps: List<Step>) {
     }
 
     expect 2 * lan.assignments().size == assigned and lan.holds(now).size == held
+    expect lan.assignments().map(made => "{made.ipv4}")
+      == model.tenancies.filter(t => t.ended is none and t.address.has('.')).map(t => t.address)
 
     var listed = List<Text>()
     for last_byte in 1..=6 {
