@@ -49,12 +49,12 @@ pub type Lan {
   // These bind a method that's added later too. The exceptions have claims of their own, and one
   // that's added to them belongs in proved.stet's `Call`, which proves the rules for it.
   claim every pub method { @has_settings_of(old self) }
-  claim every pub method except [leave, disconnect] { @keeps_owners_of(old self) }
-  claim every pub method except [assign, assign_exactly, release_early] {
+  claim every pub method except [leave, disconnect, move] { @keeps_owners_of(old self) }
+  claim every pub method except [assign, assign_exactly, move, release_early] {
     @keeps_holds_of(old self)
   }
 
-  claim every pub method except [assign, assign_exactly] { (old self).keeps_owners_of(self) }
+  claim every pub method except [assign, assign_exactly, move] { (old self).keeps_owners_of(self) }
   claim every pub method except [reserve, lift_reservation] { identical(@reserved, old @reserved) }
 
 spec fn fits(prefixes: Prefixes, entry: Entry) -> Bool {
@@ -360,7 +360,34 @@ pub fn Lan.disconnect(edit self, connection: Connection, now: Moment) -> Assignm
 // IPv4 address stays with the router, and the old IPv6 address starts its cool-off.
 pub fn Lan.move(edit self, connection: Connection, number: NetworkNumber, now: Moment) -> Assignment
     fails Refusal {
+  spec before = old self
+  claim match before.assigned.get(@prefixes.encode(connection)) {
+    none => fails :not_connected(named) and named == connection
+    some(entry) => if number == connection.number {
+      fails :same_number(named) and named == connection
+    } else if entry.made_at is some(made_at) and now < made_at {
+      fails :too_early(named, time) and named == connection and time == made_at
+    } else if not before.has_free_index(number, now) {
+      fails :no_index_left(named) and named == number
+    } else if not @reserved.allow(entry.ipv4, number) {
+      fails :reserved(named, other) and named == entry.ipv4 and other == connection.number
+    } else {
+      succeeds and result.connection.number == number and result.ipv4 == entry.ipv4
+    }
+  }
+
+  claim if succeeds {
+    @only_moved(before, connection, result, now)
+      and before.has_no_index_below(result.connection, now)
+  } else {
+    identical(self, before)
+  }
+
   ending = @assigned.get(@prefixes.encode(connection)) else fail :not_connected(connection)
+
+  // No other connection has that IPv6 address.
+  proof decode_undoes_encode(@prefixes, connection)
+  proof decode_undoes_encode(@prefixes, ending.connection)
   if number == connection.number { fail :same_number(connection) }
   if too_early([ending], now) is some(refusal) { fail refusal }
   successor = @lowest_free_connection(number, now) else fail :no_index_left(number)
@@ -785,6 +812,31 @@ spec fn Lan.only_freed(
         and @freed.get(address)?.connection == before.owner(address)
     } else {
       @agrees_on(before, address)
+    }
+  }
+}
+
+// The new connection has the old one's IPv4 address and an IPv6 address that was free. The old IPv6
+// address is held from now on, and nothing else has changed.
+spec fn Lan.only_moved(
+  self,
+  before: Lan,
+  ended: Connection,
+  made: Assignment,
+  now: Moment,
+) -> Bool {
+  entry = Entry { connection: made.connection, ipv4: made.ipv4, ipv6: made.ipv6, made_at: now }
+  @has_settings_of(before) and fits(@prefixes, entry) and every address: Addr {
+    if address == made.ipv4 {
+      before.owner(address) == ended and @assigned.get(address) == entry
+    } else if address == made.ipv6 {
+      before.is_free(address, now) and @assigned.get(address) == entry
+    } else if address == @prefixes.encode(ended) {
+      before.owner(address) == ended
+        and @owner(address) is none
+        and @freed.get(address) == Hold { address, connection: ended, freed_at: now }
+    } else {
+      before.owner(address) != ended and @agrees_on(before, address)
     }
   }
 }

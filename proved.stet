@@ -16,6 +16,7 @@ pub type Call =
   | assign_exactly(Connection, Addr)
   | leave(NetworkNumber)
   | disconnect(Connection)
+  | move(Connection, NetworkNumber)
   | release_early(Addr)
   | reserve(Addr, Addr, ReservedFor, Text)
   | lift_reservation(Addr)
@@ -32,6 +33,7 @@ fn perform(edit lan: Lan, step: Step) -> Bool {
       :assign_exactly(connection, ipv4) => _ = lan.assign_exactly(connection, ipv4, step.now)
       :leave(number) => _ = lan.leave(number, step.now)
       :disconnect(connection) => _ = lan.disconnect(connection, step.now)
+      :move(connection, number) => _ = lan.move(connection, number, step.now)
       :release_early(address) => _ = lan.release_early(address, step.now)
       :reserve(first, last, whom, label) => _ = lan.reserve(first, last, whom, label)
       :lift_reservation(address) => _ = lan.lift_reservation(address)
@@ -64,7 +66,16 @@ pub proof fn what_is_saved_reads_back(saved: SavedLan) {
 }
 
 spec fn ends(call: Call, connection: Connection) -> Bool {
-  call == :leave(connection.number) or call == :disconnect(connection)
+  call == :leave(connection.number) or call == :disconnect(connection) or moves(call, connection)
+}
+
+spec fn moves(call: Call, connection: Connection) -> Bool {
+  call is :move(moved, _) and moved == connection
+}
+
+// A move ends a connection without freeing its IPv4 address, which stays with the router.
+spec fn carries_over(call: Call, owner: Connection, address: Addr) -> Bool {
+  moves(call, owner) and address is :v4(_)
 }
 
 // Whatever else happens, an address stays with its connection until that ends, and so does the time
@@ -81,10 +92,12 @@ pub fn an_address_is_kept(edit lan: Lan, address: Addr, owner: Connection, steps
   }
 }
 
-// Once a connection ends, nobody gets its address during the cool-off, unless it's released.
-// Returns whether the ending was accepted.
+// Once a connection ends, nobody gets an address that it gave up during the cool-off, unless that's
+// released. Returns whether the ending was accepted.
 pub fn a_freed_address_rests(edit lan: Lan, address: Addr, ending: Step, steps: [Step]) -> Bool {
-  proved require lan.owner(address) is some(owner) and ends(ending.call, owner)
+  proved require lan.owner(address) is some(owner)
+    and ends(ending.call, owner)
+    and not carries_over(ending.call, owner, address)
   proved require every step in steps {
     step.now.micros() < ending.now.micros() + lan.cool_off.micros()
       and step.call != :release_early(address)
@@ -101,6 +114,28 @@ pub fn a_freed_address_rests(edit lan: Lan, address: Addr, ending: Step, steps: 
   }
 
   true
+}
+
+// A router that's moved has the IPv4 address that it had before, and an IPv6 address that spells
+// its new number. Returns the IPv6 address.
+pub fn a_moved_router_is_where_its_peers_expect(
+  edit lan: Lan,
+  ipv4: Addr,
+  owner: Connection,
+  number: NetworkNumber,
+  now: Moment,
+) -> Addr {
+  proved require ipv4 is :v4(_) and lan.owner(ipv4) == owner
+  claim if succeeds {
+    lan.prefixes.decode(result) is some(spelled)
+      and spelled.number == number
+      and lan.owner(result) == spelled
+      and lan.owner(ipv4) == spelled
+  }
+
+  moved = lan.move(owner, number, now)
+  proof prefixes.decode_undoes_encode(lan.prefixes, moved.connection)
+  moved.ipv6
 }
 
 // Returns the time of the step that ends the connection to which `making` gave the address.
@@ -126,29 +161,36 @@ pub fn a_connection_never_ends_before_it_was_made(
 }
 
 // However far back a clock goes, an address that was given out goes to nobody else for a whole
-// cool-off, unless it's released. Returns the connection to which `making` gave it.
+// cool-off, unless it's released or stays with its router in a move. Returns the connection to
+// which `making`, which may itself be a move, gave it.
 pub fn a_slow_clock_hands_no_new_address_on(
   edit lan: Lan,
   address: Addr,
   making: Step,
   steps: [Step],
 ) -> Connection? {
-  proved require lan.owner(address) is none
   proved require every step in steps {
     step.now.micros() < making.now.micros() + lan.cool_off.micros()
       and step.call != :release_early(address)
   }
 
-  claim if result is some(owner) { lan.owner(address) is none or lan.owner(address) == owner }
+  claim if result is some(owner) {
+    lan.owner(address) is none
+      or lan.owner(address) == owner
+      or any step in steps { carries_over(step.call, owner, address) }
+  }
 
+  previous = lan.owner(address)
   _ = perform(edit lan, making)
   owner = try lan.owner(address)
+  if previous == owner { return none }
   for step in steps {
     invariant lan.cool_off == old lan.cool_off
     invariant (lan.owner(address) == owner and lan.made_at(address) == making.now)
       or (lan.owner(address) is none
         and lan.freed_at(address) is some(freed_at)
         and freed_at >= making.now)
+      or any other in steps { carries_over(other.call, owner, address) }
 
     _ = perform(edit lan, step)
   }

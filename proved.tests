@@ -35,6 +35,35 @@ test "the laws about a wrong clock apply to a real history" {
   expect lan.owner(address) is none
 }
 
+test "the laws about a move apply to a real history" {
+  var before = lan_of("192.0.2.0/30")
+  made = before.assign(64496, start)
+  moved = connection(64497, 1)
+  moving = Step { call: :move(made.connection, 64497), now: start + 1h }
+  steps = [
+    Step { call: :restart, now: start },
+    Step { call: :move(moved, 64498), now: start },
+    Step { call: :assign(64496), now: start + cool_off },
+  ]
+
+  var lan = copy before
+  ipv6 =
+    a_moved_router_is_where_its_peers_expect(edit lan, made.ipv4, made.connection, 64497, start)
+  expect ipv6 == ip("2001:db8::6:4497:1")
+
+  lan = copy before
+  expect a_freed_address_rests(edit lan, made.ipv6, moving, steps)
+  expect lan.owner(made.ipv6) is none and lan.assignments().size == 2
+
+  lan = copy before
+  expect a_slow_clock_hands_no_new_address_on(edit lan, made.ipv4, moving, steps[2..]) == moved
+
+  lan = copy before
+  moving_on = Step { call: :move(moved, 64498), now: start + 2h }
+  expect a_connection_never_ends_before_it_was_made(edit lan, ipv6, moving, steps + [moving_on])
+    == start + 2h
+}
+
 test "the laws about reservations apply to a real history" {
   var lan = lan_of("192.0.2.0/29")
   address = ip("192.0.2.1")
