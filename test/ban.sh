@@ -11,8 +11,8 @@ cd "$work"
 # The places in a project where the call could be written.
 places='main helper second_tool library'
 
-# Prints a function in which one member leaves and another joins. If its place ($1) is the one that
-# releases, it does that in between.
+# Prints a function in which one member moves, which no ban stops, and then leaves, and another joins.
+# If its place ($1) is the one that releases, it does that before the second joins.
 handover() {
   line=
   if [ "$1" = "$releaser" ]; then line='_ = lan.release_early(first.ipv4, now)'; fi
@@ -24,7 +24,8 @@ pub fn handover() -> Text {
   now = Moment.epoch()
   var lan = Lan.new(Prefixes.parse("192.0.2.0/24", "2001:db8::/64"), 24h)
   first = lan.assign(64496, now)
-  _ = lan.leave(64496, now)
+  _ = lan.move(first.connection, 64511, now)
+  _ = lan.leave(64511, now)
   $line
   "{lan.assign(64497, now).ipv4}"
 }
