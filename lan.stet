@@ -385,9 +385,11 @@ pub fn Lan.move(edit self, connection: Connection, number: NetworkNumber, now: M
 
   ending = @assigned.get(@prefixes.encode(connection)) else fail :not_connected(connection)
 
-  // No other connection has that IPv6 address.
+  // No other connection has that IPv6 address, so only the old network's reservation can bar a
+  // move.
   proof decode_undoes_encode(@prefixes, connection)
   proof decode_undoes_encode(@prefixes, ending.connection)
+  prove ending.connection == connection and @reserved.allow(ending.ipv4, connection.number)
   if number == connection.number { fail :same_number(connection) }
   if too_early([ending], now) is some(refusal) { fail refusal }
   successor = @lowest_free_connection(number, now) else fail :no_index_left(number)
