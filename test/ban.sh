@@ -6,7 +6,18 @@ set -e
 package=$PWD
 work=$(mktemp -d)
 trap 'rm -rf "$work"' EXIT
-cd "$work"
+
+# `must not panic` has a user's project prove the package's claims, which takes over a minute and has
+# no bearing on a ban. So this adds a copy without that line, unless it's given a folder to add.
+added=${1:-$work/peering}
+if [ $# = 0 ]; then
+  mkdir "$added"
+  cp ./*.stet "$added"
+  grep -vx 'must not panic' peering.stet > "$added/peering.stet"
+fi
+
+mkdir "$work/tooling"
+cd "$work/tooling"
 
 # The places in a project where the call could be written.
 places='main helper second_tool library'
@@ -87,7 +98,7 @@ uses=
 mkdir -p src/admin
 cp "$package/package.stet" .
 write_project main
-stet add "$package" ix/peering
+stet add "$added" ix/peering
 cp package.stet unlimited
 
 # With no ban, the newcomer gets the released address.
