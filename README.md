@@ -2,7 +2,7 @@
 
 A Stet package that assigns addresses to the members of a peering LAN. Each of a member's connections gets an IPv4 address, and an IPv6 address in which anyone can read the member's network number. When a member leaves, its addresses are held back for a cool-off, so that stale routes don't reach a newcomer.
 
-Add it to your program with `stet add DIR ix/peering`, where DIR is this folder. The first time, that takes about a minute, since it proves the package's claims.
+Add it to your program with `stet add DIR ix/peering`, where DIR is this folder. The first time, that takes a minute or so, since it proves the package's claims.
 
 ```stet
 import ix/peering { Lan, Prefixes }
@@ -38,6 +38,7 @@ Its IPv4 address is any in the prefix but the first and the last, which takes a 
 | `lan.assign(number, now)` | Adds a connection, with the member's lowest free index. It gets the lowest free IPv4 address that's reserved for the member, or else the lowest that's in no reservation. |
 | `lan.assign_exactly(connection, ipv4, now)` | Adds a connection that you choose, as when you enter existing members or reconnect one. |
 | `lan.leave(number, now)`, `lan.disconnect(connection, now)` | End all of a member's connections, or one, and hold their addresses. Refused if `now` is before one of them was made. |
+| `lan.move(connection, number, now)` | Moves a connection to another network number, and returns the new assignment, which has the same IPv4 address. |
 | `lan.release_early(address, now)` | **Ends the hold on one address before its cool-off does.** |
 | `lan.reserve(first, last, reserved_for, label)` | Reserves a range of IPv4 addresses, with both ends included, for `:network(number)` or `:no_network`. |
 | `lan.lift_reservation(address)` | Lifts the whole reservation that covers an address, and returns it. No cool-off starts. |
@@ -47,11 +48,26 @@ Its IPv4 address is any in the prefix but the first and the last, which takes a 
 | `lan.assignments()`, `lan.is_member(number)` | Say who is connected. |
 | `lan.holds(now)`, `lan.end_of(hold)` | Say what's held, and until when. |
 
-A change that isn't allowed fails with a `Refusal`, which says why. `assign`, `leave`, `disconnect` and `reserve` take time in proportion to the number of addresses in use, which is a few milliseconds on a full /16. `assign`, `reserve` and `lift_reservation` may also go through the list of reservations, but a range's length costs nothing.
+A change that isn't allowed fails with a `Refusal`, which says why. `assign`, `leave`, `disconnect`, `move` and `reserve` take time in proportion to the number of addresses in use, which is a few milliseconds on a full /16. `assign`, `reserve` and `lift_reservation` may also go through the list of reservations, but a range's length costs nothing.
 
 Keep a LAN between runs with `json.encode(lan)` and `json.decode<Lan>(text)`, and save it before you tell a member its addresses. A Lan is a plain value, so two copies of one give out the same addresses: let only one tool at a time load, change and save the file. `json.decode` skips a field that the package doesn't know, and the next save loses it. To refuse such a file, load it with `json.decode_saved<Lan>`.
 
 To widen the IPv4 prefix or change the cool-off, edit the saved file. The new cool-off then applies to the holds that are in it. Don't enter the members into a new Lan, which would have none of the holds or reservations.
+
+## Moving a connection
+When a router stays on its port and only changes its network number, as after a merger, call `lan.move(connection, number, now)`.
+- The IPv4 address stays with the router, and belongs to the new connection at once. It's never freed, so it has no cool-off, and a move works on a full LAN.
+- The new connection gets the new network's lowest free index, and the IPv6 address that spells it. It's made at `now`, so `assignments` lists it last. The new network may be a member already.
+- The old connection ends at `now`, and its IPv6 address is held as after `disconnect`.
+
+`move` is refused for the first of these that applies:
+1. There's no such connection: `:not_connected(connection)`.
+2. It already has that network number: `:same_number(connection)`.
+3. It was made after `now`: `:too_early(connection, made_at)`.
+4. The new network has no free index: `:no_index_left(number)`.
+5. Its IPv4 address is reserved for its old network: `:reserved(address, number)`. Lift the reservation first, and then reserve again whatever should stay reserved.
+
+An address that's reserved for `:no_network` stays with its router like any other.
 
 ## Reservations
 To keep the first nine addresses for route servers, reserve them for the route servers' network number:
@@ -72,7 +88,7 @@ fn main() {
 }
 ```
 
-No other network can have an address that's reserved for a network, even by `assign_exactly`, which gives that reason before "already assigned" or "held". One that's reserved for `:no_network` is only given out by `assign_exactly`, and can go to any network. If the only free addresses are reserved, and not for the member, `assign` is refused as on a full LAN.
+No other network can have an address that's reserved for a network, even by `move`, or by `assign_exactly`, which gives that reason before "already assigned" or "held". One that's reserved for `:no_network` is only given out by `assign_exactly`, and can go to any network. If the only free addresses are reserved, and not for the member, `assign` is refused as on a full LAN.
 
 `reserve` is refused for the first of these that applies:
 1. An end isn't one of the LAN's IPv4 addresses for members: `:unassignable(address)`, with the first end if both are wrong.
@@ -87,14 +103,14 @@ Reservations are saved with the LAN. A file is refused if they couldn't have bee
 - **An earlier version drops the list** if it loads and saves the file, and it gives out reserved addresses. So update all the tools that share a file before you reserve anything.
 
 ## Wrong clocks
-A connection is made at the time that's passed to `assign` or `assign_exactly`, and can't end before it. `disconnect` refuses an earlier time with `:too_early(connection, made_at)`, and accepts that very moment. If `leave` is too early for any of the member's connections, it ends none, and names the one with the latest time, or the lowest index on a tie. No other connection's time counts, so you can enter a leaving late, with its true date.
+A connection is made at the time that's passed to `assign`, `assign_exactly` or `move`, and can't end before it. `disconnect` and `move` refuse an earlier time with `:too_early(connection, made_at)`, and accept that very moment. If `leave` is too early for any of the member's connections, it ends none, and names the one with the latest time, or the lowest index on a tie. No other connection's time counts, so you can enter a leaving late, with its true date.
 
 That catches a clock that has reset to 1970 since the connection was made. It doesn't catch:
-- **A clock that's ahead.** When a member joins, it may be given an address that should still be held.
-- **A clock that's behind, but still after the connection was made.** When the member leaves, its cool-off is shorter by as much.
-- **Any time for a connection from an older file.** The time is saved as an assignment's `made_at`, which earlier versions didn't write. A connection without one can be ended at any time, even after later restarts. An earlier version also drops every `made_at` if it loads and saves the file, so update all the tools that share one.
+- **A clock that's ahead.** When a member joins or moves, it may be given an address that should still be held.
+- **A clock that's behind, but still after the connection was made.** When the member leaves or moves, its cool-off is shorter by as much.
+- **Any time for a connection from an older file.** The time is saved as an assignment's `made_at`, which earlier versions didn't write. A connection without one can be ended or moved at any time, even after later restarts. An earlier version also drops every `made_at` if it loads and saves the file, so update all the tools that share one.
 
-If a connection was made with a time in the future, it can't be ended with the true time until then. You can do either of these:
+If a connection was made with a time in the future, it can't be ended or moved with the true time until then. You can do either of these:
 - Correct its `made_at` in the saved file, and end it as usual.
 - End it with the time that the refusal gives. Its addresses are held at once, and stay held until a cool-off after that future time, unless you free them by `release_early`. Use `disconnect` for this, since `leave` would hold the member's other addresses as long.
 
@@ -108,6 +124,8 @@ limits
 
 The call is marked, so `nobody may use other opt-outs` bans it too.
 
+**Banning early release doesn't ban `move`,** which isn't a marked call. A move gives an IPv4 address to another network number with no cool-off, and the package can't tell whether the router is really the same one.
+
 Leave the path off `limits`, since a `nobody` line only binds the programs that its block covers. If your programs need a block each, put `only deps/ix.peering may use ix/peering/lan.Lan.release_early` in one of them. That binds every program in the project, though not a library or a web page.
 
 A function's `uses` list isn't a ban. It has to name the call if its own module makes it, but not if another module does.
@@ -117,13 +135,14 @@ The package trusts the times that you pass and the JSON that you load, so the ba
 ## What's proved
 These hold for every input, and any series of the calls above on one Lan, with restarts between them.
 - An IPv6 address is the prefix, and then the network number and the index in decimal digits. Decoding it returns exactly those two, and no other address decodes to them. An assigned IPv6 address decodes to its owner.
-- No address is assigned to two connections at once, and a connection keeps its addresses until it's ended.
+- No address is assigned to two connections at once, and a connection keeps its addresses until it's ended, which a move also does.
 - A freed address isn't reassigned before its cool-off ends, unless that very address was released by `release_early`.
-- A connection never ends at a time before the one at which it was made. So, however far back a clock goes, its addresses go to nobody else within a cool-off of that time, unless they're released. Neither covers a connection that was loaded without a time.
+- A connection never ends at a time before the one at which it was made. So, however far back a clock goes, its addresses go to nobody else within a cool-off of that time, unless they're released, or a move passes the IPv4 one on. Neither covers a connection that was loaded without a time.
 - `leave` and `disconnect` succeed exactly when there's a connection to end, and none that they'd end was made later. If one was, the refusal names the connection and the time that are described above.
 - Every assigned address is inside its prefix, and isn't the prefix's first address or the IPv4 broadcast address.
 - `assign` succeeds exactly when one of the member's indexes is free, and so is an IPv4 address that's reserved for it or is in no reservation. It takes the lowest index, and the address that's described above. `assign_exactly` succeeds exactly when both addresses are for members and are neither assigned nor held, and the IPv4 one isn't reserved for another network. A refused call changes nothing.
-- While an address is reserved for a network, no other network has it. One that's reserved for no network is only given out by `assign_exactly`.
+- `move` is refused for just the five reasons above, in that order, and names what they say. Otherwise the new connection has the same IPv4 address, the new network's lowest free index, an IPv6 address that spells it, and the time of the move. The old IPv6 address is held for a whole cool-off, unless it's released. No other address changes, and a refused move changes nothing.
+- While an address is reserved for a network, no other network has it. One that's reserved for no network, and that nobody has, is only given out by `assign_exactly`.
 - `reserve` is refused for just the four reasons above, in that order, and names what they say. Otherwise it adds that one reservation, which stays as it was made until it's lifted. `lift_reservation` succeeds exactly when a reservation covers the address, and removes and returns just that one. Neither changes a connection or a hold.
 - `leave`, `disconnect` and `release_early` return what they ended, once each, and leave every other address alone.
 - `status` tells the truth about any address. `assignments` lists each assignment once, and `holds` lists just the holds that haven't ended, in order of address. `end_of` is the time of freeing plus the cool-off, or the last Moment if that's sooner.
@@ -143,7 +162,7 @@ A public method that's added to Lan later has to be proved not to change the pre
 
 ## What's only tested
 - The saved file's layout, that a file is refused if it's cut short or has lost a field other than `made_at` or `reservations`, or if the first isn't a time or the second is null, and what becomes of an unknown field.
-- The order of `assignments`, before and after a restart, and of what `leave` returns.
-- The text of each message, and which reason is given for a refusal, except by `assign` and `reserve`, for an address that's reserved for another network, and for an ending that's too early.
+- The order of `assignments`, before and after a move or a restart, and of what `leave` returns.
+- The text of each message, and which reason is given for a refusal, except by `assign`, `move` and `reserve`, for an address that's reserved for another network, and for an ending that's too early.
 - A range of millions of addresses is small to save and quick to pass.
-- Each ban stops a build, wherever in the project the call is written (test/ban.sh).
+- Each ban stops a build, wherever in the project the call is written, and none stops a move (test/ban.sh, and slow/ban.sh for the package with its proofs).
