@@ -133,36 +133,40 @@ A function's `uses` list isn't a ban. It has to name the call if its own module 
 The package trusts the times that you pass and the JSON that you load, so the ban doesn't stop a tool that gives a false time, edits the saved file or starts a new Lan. A wrong clock that isn't caught does the same harm.
 
 ## What's proved
-These hold for every input, and any series of the calls above on one Lan, with restarts between them.
+These hold for every input, and any series of the calls above on one Lan, with restarts between them. They go by the times that you pass, so a wrong clock can still cut a cool-off short (see Wrong clocks).
 - An IPv6 address is the prefix, and then the network number and the index in decimal digits. Decoding it returns exactly those two, and no other address decodes to them. An assigned IPv6 address decodes to its owner.
-- No address is assigned to two connections at once, and a connection keeps its addresses until it's ended, which a move also does.
-- A freed address isn't reassigned before its cool-off ends, unless that very address was released by `release_early`.
-- A connection never ends at a time before the one at which it was made. So, however far back a clock goes, its addresses go to nobody else within a cool-off of that time, unless they're released, or a move passes the IPv4 one on. Neither covers a connection that was loaded without a time.
-- `leave` and `disconnect` succeed exactly when there's a connection to end, and none that they'd end was made later. If one was, the refusal names the connection and the time that are described above.
+- No address is assigned to two connections at once, and a connection keeps its addresses until it's ended by `leave`, `disconnect` or `move`.
+- A freed address isn't reassigned before its cool-off ends, unless that very address was released by `release_early`. A move doesn't free the IPv4 address, so that one changes network with no cool-off.
+- A connection never ends before it was made. So, however far back a clock goes, an address that it frees is held until at least a cool-off after it was made, unless it's released. This doesn't cover a connection that was loaded without a time.
+- `leave` and `disconnect` succeed exactly when there's a connection to end, and none that they'd end was made after `now`. If one was, the refusal names the newest of them and its time.
 - Every assigned address is inside its prefix, and isn't the prefix's first address or the IPv4 broadcast address.
-- `assign` succeeds exactly when one of the member's indexes is free, and so is an IPv4 address that's reserved for it or is in no reservation. It takes the lowest index, and the address that's described above. `assign_exactly` succeeds exactly when both addresses are for members and are neither assigned nor held, and the IPv4 one isn't reserved for another network. A refused call changes nothing.
-- `move` is refused for just the five reasons above, in that order, and names what they say. Otherwise the new connection has the same IPv4 address, the new network's lowest free index, an IPv6 address that spells it, and the time of the move. The old IPv6 address is held for a whole cool-off, unless it's released. No other address changes, and a refused move changes nothing.
+- `assign` succeeds exactly when one of the member's indexes is free, and so is an IPv4 address that's reserved for it or is in no reservation. It takes the lowest free index, and the lowest free address that's reserved for the member, or else the lowest that's in no reservation.
+- `assign_exactly` succeeds exactly when both addresses are for members and are neither assigned nor held, and the IPv4 one isn't reserved for another network.
+- `move` is refused for just its five reasons above, in that order, and with the values given there. Otherwise the new connection has the same IPv4 address, the new network's lowest free index, an IPv6 address that spells it, and the time of the move. The old IPv6 address is held for a whole cool-off, unless it's released. No other address changes.
 - While an address is reserved for a network, no other network has it. One that's reserved for no network, and that nobody has, is only given out by `assign_exactly`.
-- `reserve` is refused for just the four reasons above, in that order, and names what they say. Otherwise it adds that one reservation, which stays as it was made until it's lifted. `lift_reservation` succeeds exactly when a reservation covers the address, and removes and returns just that one. Neither changes a connection or a hold.
+- `reserve` is refused for just its four reasons above, in that order, and with the values given there. Otherwise it adds that one reservation, which stays as it was made until it's lifted. `lift_reservation` succeeds exactly when a reservation covers the address, and removes and returns just that one. Neither changes a connection or a hold.
 - `leave`, `disconnect` and `release_early` return what they ended, once each, and leave every other address alone.
+- A refused call changes nothing.
 - `status` tells the truth about any address. `assignments` lists each assignment once, and `holds` lists just the holds that haven't ended, in order of address. `end_of` is the time of freeing plus the cool-off, or the last Moment if that's sooner.
 - `reservations` lists each reservation once, in order of address, and no two overlap. `reservation_of` finds the one that covers an address, if any does.
 - `Prefixes.parse` accepts exactly a well-formed IPv4 prefix of /30 or wider with an IPv6 one of /72 or wider.
 - Any Lan that's saved loads again, with the same prefixes, cool-off, assignments, holds and reservations, and each connection's time or lack of one.
-- Once a file's fields have been read, it loads exactly if its settings are valid, it lists each address once, as the LAN would assign it, and its reservations could have been made beside its connections. The Lan then has all that the file lists, and nothing else.
+- A well-formed file loads exactly if its prefixes and cool-off are valid, it lists each address once, as the LAN would assign it, and its reservations could have been made beside its connections. The Lan then has just the file's assignments, holds and reservations. Which files count as well formed is only tested.
 - The package's own code doesn't panic.
 
 A public method that's added to Lan later has to be proved not to change the prefixes, the cool-off or the reservations, make or end a connection or change its time, or drop a hold.
 
 ### Where the proofs stop
-- They assume std's claims, and go by the times that you pass.
+- They assume that the claims of Stet's standard library are true.
 - A restart is proved in two halves: a Lan converts to the record that's saved and back, and that record reads back from its JSON. That `json.encode(lan)` and `json.decode<Lan>` put those halves together is only tested. Storing the text is up to you.
 - They can't tell a file that was edited within the rules, or an old one, from the latest.
-- The rule for later methods covers those that edit a Lan in place. That no other function returns or edits one, apart from `Lan.new` and the loader, is only tested. So is that each method that the rule excepts is among the calls above (test/new_calls.sh).
+- The rule for later methods only covers those that edit a Lan in place, and the calls above are exempt from parts of it. A script, test/new_calls.sh, checks that no other method is exempt, and that nothing else but `Lan.new` and the loader makes or edits a Lan.
 
 ## What's only tested
-- The saved file's layout, that a file is refused if it's cut short or has lost a field other than `made_at` or `reservations`, or if the first isn't a time or the second is null, and what becomes of an unknown field.
+- The saved file's layout, and what becomes of a field that the package doesn't know.
+- A file is refused if it's cut short, has lost a field other than `made_at` or `reservations`, has a `made_at` that isn't a time, or has null for `reservations`.
 - The order of `assignments`, before and after a move or a restart, and of what `leave` returns.
-- The text of each message, and which reason is given for a refusal, except by `assign`, `move` and `reserve`, for an address that's reserved for another network, and for an ending that's too early.
+- The text of each message.
+- Which reason a refusal gives, and the values in it, such as when a hold ends. Those are only proved for `assign`, `move` and `reserve`, and for `:reserved` and `:too_early` from any call.
 - A range of millions of addresses is small to save and quick to pass.
 - Each ban stops a build, wherever in the project the call is written, and none stops a move (test/ban.sh, and slow/ban.sh for the package with its proofs).
