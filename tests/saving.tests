@@ -190,3 +190,27 @@ test "a file that breaks a rule is refused" {
 
   expect json.decode<Lan>(saved.replace(good, bad)) fails json.Error { .. }
 }
+
+// The package has had three layouts. These pieces are from files that its versions really wrote.
+const without_times = `{"ipv4_prefix":"192.0.2.0/24","ipv6_prefix":"2001:db8::/64",`
+  + `"cool_off_seconds":7776000,"assignments":[{"connection":{"number":64496,"index":1},`
+  + `"ipv4":"192.0.2.1","ipv6":"2001:db8::6:4496:1"}],`
+  + `"holds":[{"address":"192.0.2.2","connection":{"number":64497,"index":1},`
+  + `"freed_at":"2027-01-07T00:00:00.000500Z"},`
+  + `{"address":"2001:db8::6:4497:1","connection":{"number":64497,"index":1},`
+  + `"freed_at":"2027-01-07T00:00:00.000500Z"}]}`
+
+const with_times = without_times.replace(`4496:1"`, `4496:1","made_at":"2027-01-07T00:00:00.000Z"`)
+
+const with_reservations = with_times.replace(
+  "]}",
+  `],"reservations":[{"first":"192.0.2.20","last":"192.0.2.29","reserved_for":{"network":64500},`
+    + `"label":"route servers"},`
+    + `{"first":"192.0.2.30","last":"192.0.2.30","reserved_for":"no_network","label":""}]}`,
+)
+
+test "a file of any version loads with all that it has, whichever way a tool reads it" {
+  text = each(without_times, with_times, with_reservations)
+  lan = each(json.decode<Lan>(text), json.decode_strict<Lan>(text), json.decode_saved<Lan>(text))
+  expect json.encode(lan) == text
+}
