@@ -22,6 +22,8 @@
 15. After a move, I have the IPv4 address that I had before, and my IPv6 address spells my new number.
 16. The IPv6 address that I gave up in a move is held for a whole cool-off, unless it's released early.
 17. A move changes no other connection, and a refused one changes nothing.
+18. A saved file is read whole or refused. No field in it is silently dropped.
+19. Every file that this or an earlier version wrote loads, with the same connections, holds and reservations.
 
 ## Other rules
 - A cool-off runs from the time passed to `leave`, `disconnect` or `move`, and the address is free at the very moment that it ends.

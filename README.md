@@ -50,7 +50,18 @@ Its IPv4 address is any in the prefix but the first and the last, which takes a 
 
 A change that isn't allowed fails with a `Refusal`, which says why. `assign`, `leave`, `disconnect`, `move` and `reserve` take time in proportion to the number of addresses in use, which is a few milliseconds on a full /16. `assign`, `reserve` and `lift_reservation` may also go through the list of reservations, but a range's length costs nothing.
 
-Keep a LAN between runs with `json.encode(lan)` and `json.decode<Lan>(text)`, and save it before you tell a member its addresses. A Lan is a plain value, so two copies of one give out the same addresses: let only one tool at a time load, change and save the file. `json.decode` skips a field that the package doesn't know, and the next save loses it. To refuse such a file, load it with `json.decode_saved<Lan>`.
+## Saving and loading
+Keep a LAN between runs with `json.encode(lan)` and `json.decode_strict<Lan>(text)`, and save it before you tell a member its addresses. A Lan is a plain value, so two copies of one give out the same addresses: let only one tool at a time load, change and save the file.
+
+A file is read whole or refused. If it has a field that the package doesn't know, at any depth, the `json.Error` has that field's `path`, and a message such as `line 6: hold isn't allowed here. Did you mean holds?` So keep your own notes in a reservation's label, or outside the file. `1.0` for `1` is refused too, and so is half a surrogate pair in a label. The fields may be in any order, and an assignment's `made_at` and the list of reservations may be left out.
+
+`json.decode<Lan>` and std's other JSON loaders refuse the same files, though `json.decode` can't say which field is unknown.
+
+When you upgrade a tool:
+- Every file that an earlier version wrote still loads. One to which somebody has added a field no longer does, until that's taken out.
+- `json.decode_strict` needs no step at an upgrade. But once a later version saves a new field, the tools that you haven't upgraded refuse the file, so upgrade all that share one together.
+- **A tool that stays on an earlier version, and loads by `json.decode`, still drops what it doesn't know.** Upgrade it, or change that call to `json.decode_strict`.
+- A tool that has recorded Lan by `stet accept`, as it does if it uses `json.decode_saved` or keeps a Lan in a saved type of its own, stops building with `old-bytes` when it's upgraded to this version. Its files read as they did, so run the `stet accept` that the error gives with `:same`, and not the one with `:lost`.
 
 To widen the IPv4 prefix or change the cool-off, edit the saved file. The new cool-off then applies to the holds that are in it. Don't enter the members into a new Lan, which would have none of the holds or reservations.
 
@@ -100,7 +111,7 @@ Otherwise it may cover addresses that are assigned or held, and they stay so. A 
 
 Reservations are saved with the LAN. A file is refused if they couldn't have been made beside its connections, if one lacks a part, or if the list is null. Files from earlier versions load with none, which leaves two limits:
 - **A file that has lost the whole list can't be told from an older one.** It loads with no reservations, and newcomers then get those addresses.
-- **An earlier version drops the list** if it loads and saves the file, and it gives out reserved addresses. So update all the tools that share a file before you reserve anything.
+- **An earlier version drops the list** if it loads the file by `json.decode` and saves it, and it gives out reserved addresses. So update all the tools that share a file before you reserve anything.
 
 ## Wrong clocks
 A connection is made at the time that's passed to `assign`, `assign_exactly` or `move`, and can't end before it. `disconnect` and `move` refuse an earlier time with `:too_early(connection, made_at)`, and accept that very moment. If `leave` is too early for any of the member's connections, it ends none, and names the one with the latest time, or the lowest index on a tie. No other connection's time counts, so you can enter a leaving late, with its true date.
@@ -108,7 +119,7 @@ A connection is made at the time that's passed to `assign`, `assign_exactly` or 
 That catches a clock that has reset to 1970 since the connection was made. It doesn't catch:
 - **A clock that's ahead.** When a member joins or moves, it may be given an address that should still be held.
 - **A clock that's behind, but still after the connection was made.** When the member leaves or moves, its cool-off is shorter by as much.
-- **Any time for a connection from an older file.** The time is saved as an assignment's `made_at`, which earlier versions didn't write. A connection without one can be ended or moved at any time, even after later restarts. An earlier version also drops every `made_at` if it loads and saves the file, so update all the tools that share one.
+- **Any time for a connection from an older file.** The time is saved as an assignment's `made_at`, which earlier versions didn't write. A connection without one can be ended or moved at any time, even after later restarts. An earlier version also drops every `made_at` if it loads the file by `json.decode` and saves it, so update all the tools that share one.
 
 If a connection was made with a time in the future, it can't be ended or moved with the true time until then. You can do either of these:
 - Correct its `made_at` in the saved file, and end it as usual.
@@ -158,12 +169,13 @@ A public method that's added to Lan later has to be proved not to change the pre
 
 ### Where the proofs stop
 - They assume that the claims of Stet's standard library are true.
-- A restart is proved in two halves: a Lan converts to the record that's saved and back, and that record reads back from its JSON. That `json.encode(lan)` and `json.decode<Lan>` put those halves together is only tested. Storing the text is up to you.
+- A restart is proved in two halves: a Lan converts to the record that's saved and back, and that record reads back from its JSON. That `json.encode(lan)` and `json.decode_strict<Lan>` put those halves together is only tested. Storing the text is up to you.
 - They can't tell a file that was edited within the rules, or an old one, from the latest.
 - The rule for later methods only covers those that edit a Lan in place, and the calls above are exempt from parts of it. A script, test/new_calls.sh, checks that no other method is exempt, and that nothing else but `Lan.new` and the loader makes or edits a Lan.
 
 ## What's only tested
-- The saved file's layout, and what becomes of a field that the package doesn't know.
+- The saved file's layout, and that the files of earlier versions load.
+- Each loader refuses a file that has an unknown field, at any depth, and `json.decode_strict` says where it is.
 - A file is refused if it's cut short, has lost a field other than `made_at` or `reservations`, has a `made_at` that isn't a time, or has null for `reservations`.
 - The order of `assignments`, before and after a move or a restart, and of what `leave` returns.
 - The text of each message.

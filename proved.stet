@@ -60,9 +60,11 @@ fn restart(edit lan: Lan) {
   lan = Lan.from_stand_in(lan.stand_in()) else panic("a saved Lan always loads")
 }
 
-// The other half of a restart. std writes and reads a Lan as its stand-in.
-pub proof fn what_is_saved_reads_back(saved: SavedLan) {
-  claim json.try_decode<SavedLan>(json.encode(saved)) == saved
+// The other half of a restart. A Lan is written as its stand-in, which is read strictly.
+pub fn what_is_saved_reads_back(saved: SavedLan) -> SavedLan {
+  claim succeeds and result == saved
+
+  json.decode_strict<SavedLan>(json.encode(saved))
 }
 
 spec fn ends(call: Call, connection: Connection) -> Bool {

@@ -2,6 +2,7 @@
 
 part of lan
 
+import format { Levels, Reader }
 import json { Json }
 import time
 
@@ -20,7 +21,31 @@ internal data SavedLan {
 // writes one.
 Entry is Json { null_is_none = false }
 pub SavedLan is Json { null_is_none = false }
-pub Lan is Json
+
+// This is written by hand so that no loader can skip a field, which the next save would lose.
+pub Lan is Json {
+  fn put_to(self, edit out: json.Out, depth: Levels) { @stand_in().put_to(edit out, depth) }
+
+  fn get_from<I: Reader of json.In>(edit input: I, _: Levels) -> Lan? {
+    saved = try input.own(own => read_whole(edit own))
+    input.read_or_unfit(Lan.from_stand_in(saved), Lan.rejection)
+  }
+}
+
+const not_whole =
+  "has an unknown field or an oddly written value, and json.decode_strict says where"
+
+// Reads strictly, whichever of std's loaders the caller chose.
+fn read_whole(edit input: json.In) -> SavedLan? {
+  start = copy input
+  raw = try json.get<json.RawJson>(edit input)
+  json.decode_strict<SavedLan>(raw.text()) catch _ {
+    // That error can't be passed on, so the caller's loader reads it again, to say where and why.
+    input = start
+    _ = try json.get<SavedLan>(edit input)
+    input.read_or_unfit<SavedLan>(none, not_whole)
+  }
+}
 
 pub Lan is StandIn {
   fn stand_in(self) -> SavedLan {

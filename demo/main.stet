@@ -29,7 +29,7 @@ fn main() {
   }
 
   // A real tool keeps this in a file between runs.
-  lan = json.decode<Lan>(json.encode(lan))
+  lan = json.decode_strict<Lan>(json.encode(lan))
 
   now += 30 * day
   show("joins after 30 days", lan.assign(64500, now))

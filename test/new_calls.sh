@@ -9,7 +9,8 @@ allowed='pub type Lan {
 pub fn new(prefixes: Prefixes, cool_off: Duration) -> Lan fails NegativeCoolOff {
 Lan { prefixes, cool_off, assigned: Map(), freed: Map(), reserved: Reservations() }
 pub type Lan = lan.Lan
-pub Lan is Json
+pub Lan is Json {
+fn get_from<I: Reader of json.In>(edit input: I, _: Levels) -> Lan? {
 pub Lan is StandIn {
 fn from_stand_in(take saved: SavedLan) -> Lan? {'
 

@@ -89,3 +89,22 @@ test "a file that breaks a rule is told the rules" {
     ..,
   }
 }
+
+test "a loader that would let something through is told of one that says where it is" {
+  (good, bad) = each((`"holds"`, `"note":0,"holds"`), (`"index":1`, `"index":1.0`))
+  var lan = lan_of("192.0.2.0/30")
+  _ = lan.assign(64496, Moment.epoch())
+  damaged = json.encode(lan).replace(good, bad)
+  expect json.decode<Lan>(damaged) fails json.Error {
+    reason: "has an unknown field or an oddly written value, and json.decode_strict says where",
+    ..,
+  }
+
+  expect json.decode_strict<Lan>(damaged) fails json.Error { path, .. } and not path.is_empty()
+}
+
+test "a misspelled field is shown with its line" {
+  damaged = json.pretty(json.encode(lan_of("192.0.2.0/30"))).replace("holds", "hold")
+  expect json.decode_strict<Lan>(damaged) fails json.Error(error)
+    and "{error}" == "line 6: hold isn't allowed here. Did you mean holds?"
+}

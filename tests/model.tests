@@ -213,7 +213,7 @@ fn perform(edit lan: Lan, step: Step, now: Moment) {
     }
     :lift(last_byte) => _ = lan.lift_reservation(ip(ipv4(last_byte)))
     :wait(_) => {}
-    :restart => lan = json.decode<Lan>(json.encode(lan))
+    :restart => lan = json.decode_strict<Lan>(json.encode(lan))
   }
 }
 

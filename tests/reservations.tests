@@ -249,7 +249,9 @@ test "a file is refused if a reservation lacks a part, or has a null for it" {
   )
 
   (name, _) = part.cut(':')
-  damaged = saved.replace(part, each(`"other":0`, "{name}:null"))
+  without = saved.replace("{part},", "").replace(",{part}", "").replace(part, "")
+  damaged = each(without, saved.replace(part, "{name}:null"))
+  expect json.parse(damaged).json() != saved
   expect json.decode<Lan>(damaged) fails json.Error { .. }
 }
 

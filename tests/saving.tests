@@ -108,7 +108,7 @@ test "a file that has lost any field but made_at is refused" {
     "freed_at",
   )
 
-  // Each place that has the name loses it in turn, since a reader skips a name it doesn't know.
+  // Each place that has the name loses it in turn. `decode` reports that before the unknown name.
   pieces = saved.split_text("\"{name}\":").list()
   lost = each(1..pieces.size)
   damaged = [pieces[..lost], pieces[lost..]].map(part => part.join("\"{name}\":")).join(`"other":`)
@@ -135,15 +135,9 @@ test "a file whose made_at isn't one time is refused" {
     `"2027-02-30T08:00:00Z"`,
     `"2027-01-15T08:00:00Z"` + made_at,
   )
-  expect json.decode<Lan>(saved.replace(made_at, `,"made_at":` + bad)) fails json.Error { .. }
-}
-
-test "a field that the package doesn't know is lost by decode, and refused by decode_saved" {
-  name = each(`"holds":`, `"ipv4":`, `"freed_at":`)
-  noted = saved.replace(name, `"note":"rack 4",` + name)
-  expect json.encode(json.decode<Lan>(noted)) == saved
-  expect json.decode_saved<Lan>(noted) fails json.Error { .. }
-  expect json.encode(json.decode_saved<Lan>(saved)) == saved
+  damaged = saved.replace(made_at, `,"made_at":` + bad)
+  expect json.decode<Lan>(damaged) fails json.Error { .. }
+  expect json.decode_saved<Lan>(damaged) fails json.Error { .. }
 }
 
 test "a file whose prefix is widened or whose cool-off is changed keeps its holds" {
@@ -153,8 +147,10 @@ test "a file whose prefix is widened or whose cool-off is changed keeps its hold
 }
 
 test "a file can't empty a list by a null or by naming it again" {
-  list = each(`"assignments":`, `"holds":`)
-  damaged = each(saved.replace(list, list + `null,"other":`), saved.replace("]}", "],{list}[]}"))
+  list = each("assignments", "holds")
+  var nulled = json.parse(saved).tree()
+  expect nulled.put(list, :null)
+  damaged = each(nulled.json(), saved.replace("]}", "],\"{list}\":[]}"))
   expect json.decode<Lan>(damaged) fails json.Error { .. }
 }
 

@@ -10,7 +10,7 @@ fn ip(text: Str) -> Addr { addr.parse(text) else panic("not an address") }
 const today = time.parse("2027-01-07T00:00:00Z") else panic("not a date")
 
 // This is how README.md loads a file.
-fn load(text: Str) -> Lan { json.decode<Lan>(text) }
+fn load(text: Str) -> Lan { json.decode_strict<Lan>(text) }
 
 // .1 to .9 are reserved for AS64500, and AS64496 has .10.
 fn lan_labeled(label: Str) -> Lan {
