@@ -60,6 +60,12 @@ write_project() {
     handover library
     echo "export fn run() -> Text $uses { handover() catch _ { \"refused\" } }"
   } > library.stet
+  if [ -d site ]; then
+    {
+      handover page
+      echo 'view Page() { <p>{handover() catch _ { "refused" }}</p> }'
+    } > site/src/app.stet
+  fi
 }
 
 build() {
@@ -67,6 +73,7 @@ build() {
     main | helper) stet build src/main.stet --dev -o tool ;;
     second_tool) stet build src/admin/main.stet --dev -o tool ;;
     library) stet build library.stet --lib c --dev -o built ;;
+    page) stet build site --dev ;;
   esac
 }
 
@@ -127,3 +134,15 @@ limits src/admin/main.stet
   may read data
 END
 expect_ban 'release_early, which only deps/ix.peering may use' 'main helper second_tool'
+
+# A web page has limits of its own, so README.md leaves such a project just the `only` line.
+stet new site web
+printf '\nui site/\n' >> unlimited
+limit <<END
+limits src/main.stet
+  $(grep -o 'only deps/[^`]*' "$package/README.md")
+
+limits site
+  may connect to self
+END
+expect_ban 'over-limits: .*release_early' page
