@@ -28,7 +28,7 @@ handover() {
   line=
   if [ "$1" = "$releaser" ]; then line='_ = lan.release_early(first.ipv4, now)'; fi
   cat <<END
-import ix/peering { Lan, Prefixes }
+import $name { Lan, Prefixes }
 $2
 
 pub fn handover() -> Text {
@@ -102,10 +102,12 @@ limit() { { cat unlimited; echo; cat; } > package.stet; }
 readme_ban() { sed -n '/^limits/,/^```/p' "$package/README.md" | grep -v '^```'; }
 
 uses=
+name=ix/peering
 mkdir -p src/admin
 cp "$package/package.stet" .
 write_project main
 stet add "$added" ix/peering
+stet add "$added" old/peering
 cp package.stet unlimited
 
 # With no ban, the newcomer gets the released address.
@@ -120,6 +122,10 @@ uses=
 
 readme_ban | limit
 expect_ban 'release_early, which nobody may use' "$places"
+
+name=old/peering
+expect_ban 'over-limits: .*old/peering/.*release_early' main
+name=ix/peering
 
 # This holds only while the call has a `weakens` clause.
 readme_ban | sed 's/may use .*/may use other opt-outs/' | limit
