@@ -1,6 +1,6 @@
 #!/bin/sh
 # Builds an exchange's tooling with this package, and checks that each ban in README.md stops an early
-# release wherever it's written, and stops nothing else.
+# release wherever it's written and whatever the package is called, and stops no move.
 set -e
 
 package=$PWD
@@ -18,9 +18,6 @@ fi
 
 mkdir "$work/tooling"
 cd "$work/tooling"
-
-# The places in a project where the call could be written.
-places='main helper second_tool library'
 
 # Prints a function in which one member moves, which no ban stops, and then leaves, and another joins.
 # If its place ($1) is the one that releases, it does that before the second joins.
@@ -44,6 +41,16 @@ pub fn handover() -> Text {
 END
 }
 
+program() {
+  handover "$1"
+  echo "fn main() $uses { Console.print(handover()) }"
+}
+
+library() {
+  handover "$1"
+  echo "export fn run() -> Text $uses { handover() catch _ { \"refused\" } }"
+}
+
 # Writes the whole project, with an early release in one place ($1), or in none.
 write_project() {
   releaser=$1
@@ -52,29 +59,35 @@ write_project() {
     handover main 'import ./helper'
     echo "fn main() $uses { Console.print(\"{handover()} {helper.handover()}\") }"
   } > src/main.stet
+  program second_tool > src/admin/main.stet
+  program stray_tool > scripts/main.stet
+  library library > library/library.stet
+  library src_library > src/library.stet
+  library top_library > library.stet
   {
-    handover second_tool
-    echo "fn main() $uses { Console.print(handover()) }"
-  } > src/admin/main.stet
-  {
-    handover library
-    echo "export fn run() -> Text $uses { handover() catch _ { \"refused\" } }"
-  } > library.stet
-  if [ -d site ]; then
-    {
-      handover page
-      echo 'view Page() { <p>{handover() catch _ { "refused" }}</p> }'
-    } > site/src/app.stet
-  fi
+    handover page
+    echo 'view Page() { <p>{handover() catch _ { "refused" }}</p> }'
+  } > site/src/app.stet
 }
 
 build() {
   case $1 in
     main | helper) stet build src/main.stet --dev -o tool ;;
     second_tool) stet build src/admin/main.stet --dev -o tool ;;
-    library) stet build library.stet --lib c --dev -o built ;;
+    stray_tool) stet build scripts/main.stet --dev -o tool ;;
+    library) stet build library/library.stet --lib c --dev -o built ;;
+    src_library) stet build src/library.stet --lib c --dev -o built ;;
+    top_library) stet build library.stet --lib c --dev -o built ;;
     page) stet build site --dev ;;
   esac
+}
+
+expect_refusal() {
+  if build "$2" 2> refusal; then
+    echo "$2 was built, and not refused with: $1" >&2
+    exit 1
+  fi
+  grep "$1" refusal
 }
 
 # A release in each of the given places ($2) is refused for the given reason ($1). Without one, they
@@ -82,12 +95,7 @@ build() {
 expect_ban() {
   for place in $2; do
     write_project "$place"
-    if build "$place" 2> refusal; then
-      echo "an early release in $place was built, and not refused with: $1" >&2
-      exit 1
-    fi
-    grep "$1" refusal
-
+    expect_refusal "$1" "$place"
     write_project none
     build "$place"
   done
@@ -96,21 +104,35 @@ expect_ban() {
   test "$(./tool)" = '192.0.2.2 192.0.2.2'
 }
 
-# Makes the project's limits the block that's on standard input.
+# The same, through each of the package's names.
+expect_ban_by_any_name() {
+  for name in old/peering ix/peering; do
+    expect_ban "over-limits: .* $name/lan.Lan.release_early" "$1"
+  done
+}
+
+# Makes the project's limits the blocks that are on standard input.
 limit() { { cat unlimited; echo; cat; } > package.stet; }
 
-readme_ban() { sed -n '/^limits/,/^```/p' "$package/README.md" | grep -v '^```'; }
+# Prints README.md's first or second ($1) sample of limits.
+readme_ban() {
+  awk -v wanted="$1" '/^```/ { inside = 0 } /^limits/ && !inside { inside = ++seen }
+    inside == wanted' "$package/README.md"
+}
 
 uses=
 name=ix/peering
-mkdir -p src/admin
+mkdir -p src/admin scripts library
 cp "$package/package.stet" .
-write_project main
+echo 'fn main() {}' > src/main.stet
 stet add "$added" ix/peering
 stet add "$added" old/peering
-cp package.stet unlimited
+{ cat package.stet; printf '\nui site/\n'; } > unlimited
+stet new site web
+limit < /dev/null
 
 # With no ban, the newcomer gets the released address.
+write_project main
 build main
 test "$(./tool)" = '192.0.2.1 192.0.2.2'
 
@@ -120,35 +142,47 @@ uses='uses Console, Log'
 expect_ban 'missing-uses: .*release_early' 'main second_tool library'
 uses=
 
-readme_ban | limit
-expect_ban 'release_early, which nobody may use' "$places"
+# One block covers the whole project.
+readme_ban 1 | limit
+expect_ban_by_any_name 'main helper second_tool stray_tool library src_library top_library page'
 
-name=old/peering
-expect_ban 'over-limits: .*old/peering/.*release_early' main
-name=ix/peering
+# The page has limits of its own, so each folder has a block. A program that has none is still bound
+# under the package's first name.
+readme_ban 2 | limit
+expect_ban_by_any_name 'main helper second_tool library src_library page'
+expect_ban 'over-limits: .*release_early' stray_tool
 
-# This holds only while the call has a `weakens` clause.
-readme_ban | sed 's/may use .*/may use other opt-outs/' | limit
-expect_ban 'opt-outs. refuses .*release_early' "$places"
-
-# Programs that have a block each are all bound by an `only` line in one.
-limit <<END
-limits src/main.stet
-  $(grep -o 'only deps/[^`]*' "$package/README.md")
-
-limits src/admin/main.stet
-  may read data
+# The ban forbids other opt-outs too, until a line allows one. That lets no early release through.
+readme_ban 1 | limit
+cat > scripts/main.stet <<'END'
+import system
+fn main() { Console.print("{system.any_path("lan.json")}") }
 END
-expect_ban 'release_early, which only deps/ix.peering may use' 'main helper second_tool'
+expect_refusal 'over-limits: .*any_path' stray_tool
+echo '  only scripts/main may use system.any_path' >> package.stet
+build stray_tool
+expect_ban_by_any_name stray_tool
 
-# A web page has limits of its own, so README.md leaves such a project just the `only` line.
-stet new site web
-printf '\nui site/\n' >> unlimited
-limit <<END
-limits src/main.stet
-  $(grep -o 'only deps/[^`]*' "$package/README.md")
+# Another package can't make the call for a program, whether it's granted the call or trusted.
+mkdir "$work/wrapper"
+cp "$package/package.stet" "$work/wrapper"
+releaser=wrapper
+{
+  printf 'pub module\n\n'
+  handover wrapper | sed 's/^pub fn/fn/'
+  echo 'pub fn run() -> Text uses Lan.release_early { handover() catch _ { "refused" } }'
+} > "$work/wrapper/wrapper.stet"
+(cd "$work/wrapper" && stet add "$added" ix/peering)
 
-limits site
-  may connect to self
-END
-expect_ban 'over-limits: .*release_early' page
+limit < /dev/null
+stet add "$work/wrapper" ix/wrapper
+cp package.stet ungranted
+printf 'import ix/wrapper\nfn main() { Console.print(wrapper.run()) }\n' > scripts/main.stet
+for right in ' trusted' '\n  may use ix/peering/lan.Lan.release_early'; do
+  sed "\,^package ix/wrapper,s,\$,$right," ungranted > unlimited
+  limit < /dev/null
+  build stray_tool
+  test "$(./tool)" = 192.0.2.1
+  readme_ban 1 | limit
+  expect_refusal 'over-limits: .*release_early' stray_tool
+done
