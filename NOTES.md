@@ -9,7 +9,7 @@
 2. Nobody else has my address while I have it, and I keep it until I leave or my connection is moved.
 3. Nobody gets a freed address before its cool-off ends, unless an operator released that address through the marked call.
 4. Every address that I'm given is inside the LAN's prefix, and is never the prefix's first.
-5. If my exchange bans the marked call, tooling that uses it doesn't build.
+5. If my exchange bans the marked call as README.md says, no program, web page or library in its project that makes the call builds, whatever name the package was added under.
 6. I'm not turned away while the LAN has addresses for me, and a refused call changes nothing. A free IPv4 address is for me if it's reserved for my network, or is in no reservation.
 7. A restart forgets neither my addresses nor any hold, and a file that has lost either list doesn't load. It also keeps every reservation exactly.
 8. My connection never ends at a time earlier than the one at which it was made, with or without restarts in between.

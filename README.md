@@ -126,22 +126,48 @@ If a connection was made with a time in the future, it can't be ended or moved w
 - End it with the time that the refusal gives. Its addresses are held at once, and stay held until a cool-off after that future time, unless you free them by `release_early`. Use `disconnect` for this, since `leave` would hold the member's other addresses as long.
 
 ## Banning early release
-To keep `release_early` out of your tooling, put this in its package.stet. No program or library in that project then builds if it makes the call.
+To keep `release_early` out of your tooling, put these two lines in **every** `limits` block of its package.stet, and have a block cover every program, web page and library. None of them then builds if it makes the call, whatever name the package was added under.
+
+If the project has no block yet, one with no path covers all of it:
 
 ```
 limits
-  nobody may use ix/peering/lan.Lan.release_early
+  nobody may use other opt-outs
+  only deps/ix.peering may use ix/peering/lan.Lan.release_early
 ```
 
-The call is marked, so `nobody may use other opt-outs` bans it too.
+Nothing can be covered by two blocks. So if anything has limits of its own, as a web page does, give each folder that you build from a block, and keep its `may` lines:
+
+```
+limits src
+  nobody may use other opt-outs
+  only deps/ix.peering may use ix/peering/lan.Lan.release_early
+
+limits site
+  may connect to self
+  nobody may use other opt-outs
+  only deps/ix.peering may use ix/peering/lan.Lan.release_early
+
+limits library
+  nobody may use other opt-outs
+  only deps/ix.peering may use ix/peering/lan.Lan.release_early
+```
+
+- **Nothing warns you of a program, page or library that no block covers.** So add a block with each new folder. `stet new` writes `limits src/main.stet`, which covers just that program, so change it to `limits src`, or give each of the others its own.
+- **Move a library out of the project's top folder,** into one of its own. Only a block with no path could cover it there.
+
+The first line stops the call under any name, such as a second copy that's added as old/peering. The second stops it in two more places, but only under the name that it gives: in a package that you've marked `trusted`, and in a program that no block covers. So if your copy isn't ix/peering, write its name there, and repeat that line for any other copy.
+
+**The first line also forbids every other opt-out,** which is any call that Stet or another package marks as a way round a safe default, such as `system.any_path`. To allow one, add a line such as `only src/main may use system.any_path` to that block. Never add one for `release_early`, even where an error offers it.
 
 **Banning early release doesn't ban `move`,** which isn't a marked call. A move gives an IPv4 address to another network number with no cool-off, and the package can't tell whether the router is really the same one.
 
-Leave the path off `limits`, since a `nobody` line only binds the programs that its block covers. If your programs need a block each, put `only deps/ix.peering may use ix/peering/lan.Lan.release_early` in one of them. That binds every program in the project, though not a library or a web page.
-
 A function's `uses` list isn't a ban. It has to name the call if its own module makes it, but not if another module does.
 
-The package trusts the times that you pass and the JSON that you load, so the ban doesn't stop a tool that gives a false time, edits the saved file or starts a new Lan. A wrong clock that isn't caught does the same harm.
+No ban reaches these:
+- **The package's source, copied into a tool.** It's then the tool's own code, and can be edited. Always add the package by `stet add`.
+- **A tool in another project,** or one that was built before the ban, or an edit to package.stet that lifts it.
+- **A tool that gives a false time, edits the saved file or starts a new Lan,** since the package trusts the times that you pass and the JSON that you load. A wrong clock that isn't caught does the same harm.
 
 ## What's proved
 These hold for every input, and any series of the calls above on one Lan, with restarts between them. They go by the times that you pass, so a wrong clock can still cut a cool-off short (see Wrong clocks).
@@ -181,4 +207,4 @@ A public method that's added to Lan later has to be proved not to change the pre
 - The text of each message.
 - Which reason a refusal gives, and the values in it, such as when a hold ends. Those are only proved for `assign`, `move` and `reserve`, and for `:reserved` and `:too_early` from any call.
 - A range of millions of addresses is small to save and quick to pass.
-- Each ban stops a build, wherever in the project the call is written, and none stops a move (test/ban.sh, and slow/ban.sh for the package with its proofs).
+- Both forms of the ban stop the build of a program, a web page or a library that makes the call, under either of two names for the package, and neither stops a move (test/ban.sh, and slow/ban.sh for the package with its proofs).
