@@ -118,8 +118,14 @@ A connection is made at the time that's passed to `assign`, `assign_exactly` or 
 
 That catches a clock that has reset to 1970 since the connection was made. It doesn't catch:
 - **A clock that's ahead.** When a member joins or moves, it may be given an address that should still be held.
+- **A leaving or a move that's dated ahead,** such as 2072 for 2027. It's accepted, since the package can't know the true date, and what it frees is held until a cool-off after that date. That's both addresses after a leaving, and the old IPv6 address after a move.
 - **A clock that's behind, but still after the connection was made.** When the member leaves or moves, its cool-off is shorter by as much.
 - **Any time for a connection from an older file.** The time is saved as an assignment's `made_at`, which earlier versions didn't write. A connection without one can be ended or moved at any time, even after later restarts. An earlier version also drops every `made_at` if it loads the file by `json.decode` and saves it, so update all the tools that share one.
+
+To correct a leaving or a move that was dated ahead, edit the saved file while no tool is using it. That takes no early release.
+1. In `holds`, set `freed_at` to the true time in each hold that the call made. A leaving makes two for each connection that it ends, and a move makes one, for the old IPv6 address.
+2. After a move, also set the new connection's `made_at` in `assignments` to that time. Otherwise it can't be ended or moved until the wrong date.
+3. Load the file, and check that `lan.end_of(hold)` is a cool-off after the true time. Nothing else checks your edit, so a time that's too early, or a hold that you delete, cuts the cool-off short.
 
 If a connection was made with a time in the future, it can't be ended or moved with the true time until then. You can do either of these:
 - Correct its `made_at` in the saved file, and end it as usual.
@@ -203,6 +209,7 @@ A public method that's added to Lan later has to be proved not to change the pre
 - The saved file's layout, and that the files of earlier versions load.
 - Each loader refuses a file that has an unknown field, at any depth, and `json.decode_strict` says where it is.
 - A file is refused if it's cut short, has lost a field other than `made_at` or `reservations`, has a `made_at` that isn't a time, or has null for `reservations`.
+- The steps for correcting a leaving or a move that was dated ahead.
 - The order of `assignments`, before and after a move or a restart, and of what `leave` returns.
 - The text of each message.
 - Which reason a refusal gives, and the values in it, such as when a hold ends. Those are only proved for `assign`, `move` and `reserve`, and for `:reserved` and `:too_early` from any call.

@@ -1,0 +1,53 @@
+// README.md's steps for an operator who edits the saved file.
+
+import addr { Addr }
+import json
+import peering { Lan, Prefixes }
+import time
+
+fn lan_of(ipv4: Str) -> Lan { Lan.new(Prefixes.parse(ipv4, "2001:db8::/64"), 90 * 24h) }
+
+fn ip(text: Str) -> Addr { addr.parse(text) else panic("not an address") }
+
+fn day(date: Str) -> Moment { time.parse("{date}T00:00:00Z") else panic("not a date") }
+
+const today = day("2027-01-07")
+const mistyped = day("2072-01-07")
+
+fn edited(lan: Lan, from: Str, to: Str) -> Lan {
+  json.decode_strict<Lan>(json.encode(lan).replace(from, to))
+}
+
+// Gives the true date to each field of this name that has the mistyped one.
+fn corrected(lan: Lan, field: Str) -> Lan {
+  edited(lan, "\"{field}\":\"2072-01-07", "\"{field}\":\"2027-01-07")
+}
+
+fn expect_held_until(lan: Lan, address: Addr, end: Moment) {
+  expect lan.status(address, today) is :held(hold) and lan.end_of(hold) == end
+  expect lan.status(address, end - 1us) is :held(_)
+  expect lan.status(address, end) == :free
+}
+
+test "a leaving that's dated far ahead is held that long, until its holds are corrected" {
+  var lan = lan_of("192.0.2.0/24")
+  made = lan.assign(64496, today)
+  _ = lan.leave(64496, mistyped)
+  address = each(made.ipv4, made.ipv6)
+  expect_held_until(lan, address, day("2072-04-06"))
+  expect_held_until(corrected(lan, "freed_at"), address, day("2027-04-07"))
+}
+
+test "a move that's dated far ahead needs its hold and its new connection corrected" {
+  var lan = lan_of("192.0.2.0/24")
+  made = lan.assign(64496, today)
+  moved = lan.move(made.connection, 64511, mistyped)
+  expect_held_until(lan, ip("2001:db8::6:4496:1"), day("2072-04-06"))
+
+  lan = corrected(lan, "freed_at")
+  expect lan.leave(64511, today) fails :too_early(moved.connection, mistyped)
+
+  lan = corrected(lan, "made_at")
+  expect_held_until(lan, ip("2001:db8::6:4496:1"), day("2027-04-07"))
+  expect lan.leave(64511, today) == [moved]
+}
