@@ -51,3 +51,29 @@ test "a move that's dated far ahead needs its hold and its new connection correc
   expect_held_until(lan, ip("2001:db8::6:4496:1"), day("2027-04-07"))
   expect lan.leave(64511, today) == [moved]
 }
+
+// These are README.md's steps.
+fn widened(lan: Lan, prefix: Str) -> Lan { edited(lan, "{lan.prefixes.ipv4}", prefix) }
+
+// Newcomers join until one is refused, and this returns their addresses.
+fn fill(edit lan: Lan) -> List<Addr> {
+  var given = List<Addr>()
+  loop {
+    made = lan.assign(u32(lan.assignments().size), today) catch :no_ipv4_left { return given }
+    given.push(made.ipv4)
+  }
+}
+
+test "a newcomer to a widened LAN doesn't get the old broadcast address" {
+  var lan = lan_of("192.0.2.0/24")
+  expect fill(edit lan).size == 254
+  lan = widened(lan, "192.0.2.0/23")
+  expect lan.assign(64496, today).ipv4 == ip("192.0.3.0")
+}
+
+test "nor the old first address" {
+  var lan = lan_of("192.0.3.0/24")
+  expect fill(edit lan).size == 254
+  lan = widened(lan, "192.0.2.0/23")
+  expect fill(edit lan) == List.filled_by(255, at => ip("192.0.2.{at + 1}"))
+}
