@@ -1,6 +1,6 @@
 // README.md's steps for an operator who edits the saved file.
 
-import addr { Addr }
+import addr { Addr, Net }
 import json
 import peering { Lan, Prefixes }
 import time
@@ -76,4 +76,23 @@ test "nor the old first address" {
   expect fill(edit lan).size == 254
   lan = widened(lan, "192.0.2.0/23")
   expect fill(edit lan) == List.filled_by(255, at => ip("192.0.2.{at + 1}"))
+}
+
+type Length = Int where 29 <= it <= 30
+type Growth = Int where 1 <= it <= 2
+
+test "however a LAN is widened, members get every address but the ends that it has had" (
+  inside: u32,
+  length: Length,
+  growths: (Growth, Growth),
+) {
+  lengths = [length, length - growths.0, length - growths.0 - growths.1]
+  nets = lengths.map(bits => Net.new(:v4(inside), bits) else panic("the length is in range"))
+  var lan = lan_of("{nets[0]}"), ends = Set<Addr>()
+  for at, net in nets {
+    if at > 0 { lan = widened(lan, "{net}") }
+    ends.extend([net.first, net.last()])
+    expect not fill(edit lan).any(address => ends.has(address))
+    expect lan.assignments().size == 2.pow(32 - net.prefix_length) - ends.size
+  }
 }
