@@ -63,7 +63,31 @@ When you upgrade a tool:
 - **A tool that stays on an earlier version, and loads by `json.decode`, still drops what it doesn't know.** Upgrade it, or change that call to `json.decode_strict`.
 - A tool that has recorded Lan by `stet accept`, as it does if it uses `json.decode_saved` or keeps a Lan in a saved type of its own, stops building with `old-bytes` when it's upgraded to this version. Its files read as they did, so run the `stet accept` that the error gives with `:same`, and not the one with `:lost`.
 
-To widen the IPv4 prefix or change the cool-off, edit the saved file. The new cool-off then applies to the holds that are in it. Don't enter the members into a new Lan, which would have none of the holds or reservations.
+## Widening the prefix or changing the cool-off
+Edit the saved file for either. Don't enter the members into a new Lan, which would have none of the holds or reservations. A new `cool_off_seconds` applies to the holds that are in the file.
+
+Widening the IPv4 prefix makes its old first or last address assignable, or both. A router that still has the old mask takes those for the network's own address and for broadcast, and the package can't know the old prefix. So:
+1. Stop every tool that assigns addresses.
+2. Change `ipv4_prefix` in the file, as from 192.0.2.0/24 to 192.0.2.0/23.
+3. **Before anyone joins, reserve for `:no_network` the old first or last address, whichever has become assignable,** and save the LAN. Here that's 192.0.2.255. From 192.0.3.0/24 it would be 192.0.3.0.
+4. Start the tools again. Only lift that reservation once every router has the new mask.
+
+This does step 3, given the edited file and the old prefix:
+
+```stet
+import addr
+import json
+import ix/peering { Lan }
+
+fn reserve_old_ends(file: Str, narrow: addr.Net, now: Moment) -> Text {
+  var lan = json.decode_strict<Lan>(file)
+  for end in [narrow.first, narrow.last()] {
+    if lan.status(end, now) is :free { _ = lan.reserve(end, end, :no_network, "old mask") }
+  }
+
+  json.encode(lan)
+}
+```
 
 ## Moving a connection
 When a router stays on its port and only changes its network number, as after a merger, call `lan.move(connection, number, now)`.
@@ -209,7 +233,7 @@ A public method that's added to Lan later has to be proved not to change the pre
 - The saved file's layout, and that the files of earlier versions load.
 - Each loader refuses a file that has an unknown field, at any depth, and `json.decode_strict` says where it is.
 - A file is refused if it's cut short, has lost a field other than `made_at` or `reservations`, has a `made_at` that isn't a time, or has null for `reservations`.
-- The steps for correcting a leaving or a move that was dated ahead.
+- The steps for widening the prefix, and for correcting a leaving or a move that was dated ahead.
 - The order of `assignments`, before and after a move or a restart, and of what `leave` returns.
 - The text of each message.
 - Which reason a refusal gives, and the values in it, such as when a hold ends. Those are only proved for `assign`, `move` and `reserve`, and for `:reserved` and `:too_early` from any call.

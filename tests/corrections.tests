@@ -53,7 +53,15 @@ test "a move that's dated far ahead needs its hold and its new connection correc
 }
 
 // These are README.md's steps.
-fn widened(lan: Lan, prefix: Str) -> Lan { edited(lan, "{lan.prefixes.ipv4}", prefix) }
+fn widened(before: Lan, prefix: Str) -> Lan {
+  narrow = before.prefixes.ipv4
+  var lan = edited(before, "{narrow}", prefix)
+  for end in [narrow.first, narrow.last()] {
+    if lan.status(end, today) is :free { _ = lan.reserve(end, end, :no_network, "old mask") }
+  }
+
+  lan
+}
 
 // Newcomers join until one is refused, and this returns their addresses.
 fn fill(edit lan: Lan) -> List<Addr> {
