@@ -1,9 +1,5 @@
 # Notes
 
-## Open questions about the spec
-- **Can a connection move if its IPv4 address is reserved for its old network?** The ticket's four refusals don't include this, but the move would break rule 11. So it's refused, after those four, and an operator lifts the reservation first. A move could instead hand the reservation over, but that may cover the network's other routers.
-- **And if the address is reserved for no network?** That move is accepted. The address stays with the router that the operator names, so it isn't taken to be given out under rule 12.
-
 ## Rules that must always hold
 1. The network number and index that I read out of an IPv6 address are exactly the ones that it was made from.
 2. Nobody else has my address while I have it, and I keep it until I leave or my connection is moved.
@@ -16,7 +12,7 @@
 9. A refused leaving changes nothing: I keep every address, and nothing new is held.
 10. A leaving that isn't too early for any of my connections is accepted, whatever times other calls were given.
 11. While an address is reserved for my network, no other network has it, with or without restarts in between.
-12. An address that's reserved for no network is only given out when an operator chooses it.
+12. An address that's reserved for no network is only given out when an operator chooses it. One that stays with its router in a move isn't given out.
 13. Making or lifting a reservation never ends a connection or changes a hold.
 14. A range of millions of addresses costs about as little time and room as a range of one.
 15. After a move, I have the IPv4 address that I had before, and my IPv6 address spells my new number.
