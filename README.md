@@ -55,7 +55,7 @@ Keep a LAN between runs with `json.encode(lan)` and `json.decode_strict<Lan>(tex
 
 A file is read whole or refused. If it has a field that the package doesn't know, at any depth, the `json.Error` has that field's `path`, and a message such as `line 6: hold isn't allowed here. Did you mean holds?` So keep your own notes in a reservation's label, or outside the file. `1.0` for `1` is refused too, and so is half a surrogate pair in a label. The fields may be in any order, and an assignment's `made_at` and the list of reservations may be left out.
 
-`json.decode<Lan>` and std's other JSON loaders refuse the same files, though `json.decode` can't say which field is unknown.
+`json.decode<Lan>` and std's other JSON loaders refuse such files too, though `json.decode` can't say which field is unknown.
 
 When you upgrade a tool:
 - Every file that an earlier version wrote still loads. One to which somebody has added a field no longer does, until that's taken out.
@@ -237,5 +237,6 @@ A public method that's added to Lan later has to be proved not to change the pre
 - The order of `assignments`, before and after a move or a restart, and of what `leave` returns.
 - The text of each message.
 - Which reason a refusal gives, and the values in it, such as when a hold ends. Those are only proved for `assign`, `move` and `reserve`, and for `:reserved` and `:too_early` from any call.
+- A file is read whole or refused in a web page too, and at over 1 GiB.
 - A range of millions of addresses is small to save and quick to pass.
 - Both forms of the ban stop the build of a program, a web page or a library that makes the call, under either of two names for the package, and neither stops a move (test/ban.sh, and slow/ban.sh for the package with its proofs).

@@ -35,16 +35,17 @@ pub Lan is Json {
 const not_whole =
   "has an unknown field or an oddly written value, and json.decode_strict says where"
 
-// Reads strictly, whichever of std's loaders the caller chose.
+// The caller's loader reads first, since only its error can say where and why. A strict one then
+// reads the same text from a copy of the input. Taking the text from the input itself would have
+// `decode_strict` refuse a file of over 1 GiB.
 fn read_whole(edit input: json.In) -> SavedLan? {
-  start = copy input
-  raw = try json.get<json.RawJson>(edit input)
-  json.decode_strict<SavedLan>(raw.text()) catch _ {
-    // That error can't be passed on, so the caller's loader reads it again, to say where and why.
-    input = start
-    _ = try json.get<SavedLan>(edit input)
-    input.read_or_unfit<SavedLan>(none, not_whole)
+  var ahead = copy input
+  saved = try json.get<SavedLan>(edit input)
+  if ahead.json(text => json.decode_strict<SavedLan>(text) catch _ { none }) is none {
+    return input.read_or_unfit<SavedLan>(none, not_whole)
   }
+
+  saved
 }
 
 pub Lan is StandIn {
