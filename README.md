@@ -61,7 +61,7 @@ When you upgrade a tool:
 - Every file that an earlier version wrote still loads. One to which somebody has added a field no longer does, until that's taken out.
 - `json.decode_strict` needs no step at an upgrade. But once a later version saves a new field, the tools that you haven't upgraded refuse the file, so upgrade all that share one together.
 - **A tool that stays on an earlier version, and loads by `json.decode`, still drops what it doesn't know.** Upgrade it, or change that call to `json.decode_strict`.
-- A tool that has recorded Lan by `stet accept`, as it does if it uses `json.decode_saved` or keeps a Lan in a saved type of its own, stops building with `old-bytes` when it's upgraded to this version. Its files read as they did, so run the `stet accept` that the error gives with `:same`, and not the one with `:lost`.
+- A tool that has recorded Lan by `stet accept`, as it does if it uses `json.decode_saved` or keeps a Lan in a saved type of its own, stops building with `old-bytes` when it's upgraded to this version. Its files read as they did, so run the `stet accept` that the error gives with `:same`, and not the one with `:lost`. That warns about going back to an earlier release, but the layout is the same as the last version's.
 
 ## Widening the prefix or changing the cool-off
 Edit the saved file for either. Don't enter the members into a new Lan, which would have none of the holds or reservations. A new `cool_off_seconds` applies to the holds that are in the file.
