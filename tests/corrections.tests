@@ -2,21 +2,12 @@
 
 import addr { Addr, Net }
 import json
-import peering { Lan, Prefixes }
-import time
+import peering { Lan }
+import ../helpers { day, ip, lan_of, load, today }
 
-fn lan_of(ipv4: Str) -> Lan { Lan.new(Prefixes.parse(ipv4, "2001:db8::/64"), 90 * 24h) }
-
-fn ip(text: Str) -> Addr { addr.parse(text) else panic("not an address") }
-
-fn day(date: Str) -> Moment { time.parse("{date}T00:00:00Z") else panic("not a date") }
-
-const today = day("2027-01-07")
 const mistyped = day("2072-01-07")
 
-fn edited(lan: Lan, from: Str, to: Str) -> Lan {
-  json.decode_strict<Lan>(json.encode(lan).replace(from, to))
-}
+fn edited(lan: Lan, from: Str, to: Str) -> Lan { load(json.encode(lan).replace(from, to)) }
 
 // Gives the true date to each field of this name that has the mistyped one.
 fn corrected(lan: Lan, field: Str) -> Lan {

@@ -1,15 +1,9 @@
 // What an operator reads when something is refused. Each message comes from a real call, so this
 // also checks the values that the call puts in it.
 
-import addr
 import json
-import peering { BadPrefix, Connection, Lan, NegativeCoolOff, Prefixes, Refusal }
-
-const start = Moment.from_seconds(1_800_000_000)
-
-fn ip(text: Str) -> addr.Addr { addr.parse(text) else panic("not an address") }
-
-fn lan_of(ipv4: Str) -> Lan { Lan.new(Prefixes.parse(ipv4, "2001:db8::/64"), 24h) }
+import peering { BadPrefix, Lan, NegativeCoolOff, Prefixes, Refusal }
+import ../helpers { connection, ip, lan_of, load, start }
 
 fn message_of<T>(call: fn() -> T fails Refusal) -> Text {
   _ = call() catch refusal { return "{refusal}" }
@@ -17,11 +11,11 @@ fn message_of<T>(call: fn() -> T fails Refusal) -> Text {
 }
 
 test "a refusal names what's in the way" {
-  var lan = lan_of("192.0.2.0/30")
+  var lan = lan_of("192.0.2.0/30", with_cool_off: 24h)
   _ = [lan.assign(64496, start), lan.assign(64497, start)]
   _ = lan.leave(64497, start)
   now = start + 1h
-  unused = Connection { number: 64500, index: 2 }
+  unused = connection(64500, 2)
 
   expect message_of(() => lan.assign(64500, now)) == "no IPv4 address is free"
   expect message_of(() => lan.assign_exactly(unused, ip("192.0.2.3"), now))
@@ -34,7 +28,7 @@ test "a refusal names what's in the way" {
   expect message_of(() => lan.disconnect(unused, now)) == "AS64500 has no connection 2"
   expect message_of(() => lan.leave(64496, start - 1h))
     == "AS64496's connection 1 can't end before 2027-01-15T08:00:00.000Z, when it was made"
-  expect message_of(() => lan.move(Connection { number: 64496, index: 1 }, 64496, now))
+  expect message_of(() => lan.move(connection(64496, 1), 64496, now))
     == "AS64496's connection 1 already has that network number"
   expect message_of(() => lan.release_early(ip("2001:db8::6:4496:1"), now))
     == "2001:db8::6:4496:1 isn't being held"
@@ -48,7 +42,7 @@ test "a refusal about a reservation names what's in the way" {
     == "192.0.2.9 to 192.0.2.5 runs backwards"
   expect message_of(() => lan.reserve(ip("192.0.2.1"), ip("192.0.2.25"), :no_network, ""))
     == "192.0.2.10 to 192.0.2.19 is already reserved"
-  newcomer = Connection { number: 64496, index: 1 }
+  newcomer = connection(64496, 1)
   expect message_of(() => lan.assign_exactly(newcomer, ip("192.0.2.12"), start))
     == "192.0.2.12 is reserved for AS64500"
   expect message_of(() => lan.lift_reservation(ip("192.0.2.3"))) == "192.0.2.3 isn't reserved"
@@ -57,7 +51,7 @@ test "a refusal about a reservation names what's in the way" {
 test "a member with no index left is named" {
   var lan = lan_of("10.0.0.0/16")
   for index in 1..=9999 {
-    _ = lan.assign_exactly(Connection { number: 7, index }, :v4(u32(0x0a00_0000 + index)), start)
+    _ = lan.assign_exactly(connection(7, index), :v4(u32(0x0a00_0000 + index)), start)
   }
 
   expect message_of(() => lan.assign(7, start)) == "no IPv6 address is free for AS7"
@@ -100,11 +94,11 @@ test "a loader that would let something through is told of one that says where i
     ..,
   }
 
-  expect json.decode_strict<Lan>(damaged) fails json.Error { path, .. } and not path.is_empty()
+  expect load(damaged) fails json.Error { path, .. } and not path.is_empty()
 }
 
 test "a misspelled field is shown with its line" {
   damaged = json.pretty(json.encode(lan_of("192.0.2.0/30"))).replace("holds", "hold")
-  expect json.decode_strict<Lan>(damaged) fails json.Error(error)
+  expect load(damaged) fails json.Error(error)
     and "{error}" == "line 6: hold isn't allowed here. Did you mean holds?"
 }

@@ -1,9 +1,8 @@
 // Compares the package with a plain model, which keeps addresses as text and calls none of its
 // code.
 
-import addr
-import json
-import peering { Connection, Lan, Prefixes, Reservation, ReservedFor }
+import peering { Lan, Reservation, ReservedFor }
+import ../helpers { connection, ip, lan_of, restarted }
 
 // The world is small, so that steps often meet the same member or address, and the LAN fills up.
 table Member | number: u32 | groups: Str {
@@ -192,19 +191,15 @@ fn Model.perform(edit self, step: Step) -> Bool {
   }
 }
 
-fn ip(text: Str) -> addr.Addr { addr.parse(text) else panic("not an address") }
-
 fn perform(edit lan: Lan, step: Step, now: Moment) {
   match step {
     :assign(member) => _ = lan.assign(member.number, now)
     :assign_exactly(member, index, last_byte) => {
-      _ = lan.assign_exactly(Connection { number: member.number, index }, ip(ipv4(last_byte)), now)
+      _ = lan.assign_exactly(connection(member.number, index), ip(ipv4(last_byte)), now)
     }
     :leave(member) => _ = lan.leave(member.number, now)
-    :disconnect(member, index) =>
-      _ = lan.disconnect(Connection { number: member.number, index }, now)
-    :move(from, index, to) =>
-      _ = lan.move(Connection { number: from.number, index }, to.number, now)
+    :disconnect(member, index) => _ = lan.disconnect(connection(member.number, index), now)
+    :move(from, index, to) => _ = lan.move(connection(from.number, index), to.number, now)
     :release_ipv4(last_byte) => _ = lan.release_early(ip(ipv4(last_byte)), now)
     :release_ipv6(member, index) => _ = lan.release_early(ip(ipv6(member, index)), now)
     :reserve(first, last, member) => {
@@ -213,7 +208,7 @@ fn perform(edit lan: Lan, step: Step, now: Moment) {
     }
     :lift(last_byte) => _ = lan.lift_reservation(ip(ipv4(last_byte)))
     :wait(_) => {}
-    :restart => lan = json.decode_strict<Lan>(json.encode(lan))
+    :restart => lan = restarted(lan)
   }
 }
 
@@ -236,7 +231,7 @@ fn describe(lan: Lan, address: Str, now: Moment) -> Text {
 }
 
 test "a Lan agrees with the model after every step" (steps: List<Step>) {
-  var lan = Lan.new(Prefixes.parse("192.0.2.0/29", "2001:db8::/64"), cool_off_hours * 1h)
+  var lan = lan_of("192.0.2.0/29", with_cool_off: cool_off_hours * 1h)
   var model = Model {}
   for step in steps {
     is_allowed = model.perform(step)

@@ -2,26 +2,12 @@
 
 import addr { Addr }
 import json
-import peering { Assignment, Connection, Lan, Prefixes }
-import time
-
-fn lan_of(ipv4: Str) -> Lan { Lan.new(Prefixes.parse(ipv4, "2001:db8::/64"), 90 * 24h) }
-
-fn ip(text: Str) -> Addr { addr.parse(text) else panic("not an address") }
-
-fn dot(last_byte: Int) -> Addr { ip("192.0.2.{last_byte}") }
-
-fn day(date: Str) -> Moment { time.parse("{date}T00:00:00Z") else panic("not a date") }
-
-const today = day("2027-01-07")
-
-fn connection(number: u32, index: Int) -> Connection { Connection { number, index } }
+import peering { Assignment, Lan }
+import ../helpers { connection, day, dot, ip, lan_of, load, restarted, today, undated_file }
 
 fn assignment(number: u32, index: Int, last_byte: Int, ipv6: Str) -> Assignment {
   Assignment { connection: connection(number, index), ipv4: dot(last_byte), ipv6: ip(ipv6) }
 }
-
-fn restarted(lan: Lan) -> Lan { json.decode<Lan>(json.encode(lan)) }
 
 // Each held address, and when it's free.
 fn held(lan: Lan, now: Moment) -> List<(Addr, Moment)> {
@@ -106,12 +92,8 @@ test "a move is refused for the first reason that applies" {
   expect lan.move(made, 64497, today).connection == connection(64497, 1)
 }
 
-const older_file = `{"ipv4_prefix":"192.0.2.0/24","ipv6_prefix":"2001:db8::/64",`
-  + `"cool_off_seconds":7776000,"assignments":[{"connection":{"number":64496,"index":1},`
-  + `"ipv4":"192.0.2.1","ipv6":"2001:db8::6:4496:1"}],"holds":[]}`
-
 test "a connection from an older file can move at any time, and the new one has that time" {
-  var lan = json.decode<Lan>(older_file)
+  var lan = load(undated_file)
   moved = lan.move(connection(64496, 1), 64497, day("2026-12-01")).connection
   expect lan.move(moved, 64498, day("2026-11-30")) fails :too_early(moved, day("2026-12-01"))
 }

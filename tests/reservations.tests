@@ -1,19 +1,8 @@
 // Ranges of IPv4 addresses that are kept for one network, or for the operator to give out.
 
-import addr { Addr }
 import json
-import peering { Connection, Lan, Prefixes, Reservation, ReservedFor }
-import time
-
-fn lan_of(ipv4: Str) -> Lan { Lan.new(Prefixes.parse(ipv4, "2001:db8::/64"), 90 * 24h) }
-
-fn ip(text: Str) -> Addr { addr.parse(text) else panic("not an address") }
-
-fn dot(last_byte: Int) -> Addr { ip("192.0.2.{last_byte}") }
-
-fn day(date: Str) -> Moment { time.parse("{date}T00:00:00Z") else panic("not a date") }
-
-const today = day("2027-01-07")
+import peering { Lan, Reservation, ReservedFor }
+import ../helpers { connection, day, dot, ip, lan_of, today }
 
 test "a reservation is refused for the first reason that applies" {
   var lan = lan_of("192.0.2.0/24")
@@ -56,7 +45,7 @@ test "one shared address is an overlap, even for the same network, and neighbors
 test "the refusal names another network's lowest address, whichever was assigned first" {
   var lan = lan_of("192.0.2.0/24")
   for last_byte in [7, 5, 6, 1] {
-    _ = lan.assign_exactly(Connection { number: u32(last_byte), index: 1 }, dot(last_byte), today)
+    _ = lan.assign_exactly(connection(u32(last_byte), 1), dot(last_byte), today)
   }
 
   expect lan.reserve(dot(2), dot(9), :network(64500), "") fails :in_use(dot(5))
@@ -99,7 +88,7 @@ test "newcomers pass over reservations, and a network starts in its own" {
   server = lan.assign(64500, today)
   expect server.ipv4 == dot(1) and server.ipv6 == ip("2001:db8::6:4500:1")
 
-  customer = Connection { number: 64497, index: 1 }
+  customer = connection(64497, 1)
   expect lan.assign_exactly(customer, dot(2), today) fails :reserved(dot(2), 64500)
   expect lan.assign_exactly(customer, dot(1), today) fails :reserved(dot(1), 64500)
   made = lan.assign_exactly(customer, dot(10), today)
@@ -122,15 +111,8 @@ test "a reservation outlasts its connections, and a hold binds its network too" 
   early = day("2027-05-01")
   end = day("2027-05-02")
   expect lan.status(dot(200), early) is :held(_)
-  expect lan.assign_exactly(Connection { number: 64496, index: 9 }, dot(200), early) fails :held(
-    dot(200),
-    end,
-  )
-  expect lan.assign_exactly(
-    Connection { number: 64497, index: 9 },
-    dot(200),
-    early,
-  ) fails :reserved(dot(200), 64496)
+  expect lan.assign_exactly(connection(64496, 9), dot(200), early) fails :held(dot(200), end)
+  expect lan.assign_exactly(connection(64497, 9), dot(200), early) fails :reserved(dot(200), 64496)
   third = lan.assign(64496, early)
   expect third.ipv4 == dot(2) and third.connection.index == 3
 

@@ -1,12 +1,11 @@
 import addr { Net }
 import json
 import peering { Lan, Prefixes }
-
-const start = Moment.from_seconds(1_800_000_000)
+import ../helpers { lan_of, start }
 
 // Two members joined at that time, and one of them left at once.
 fn lan_with_holds(cool_off: Duration, left: Moment) -> Lan {
-  var lan = Lan.new(Prefixes.parse("192.0.2.0/30", "2001:db8::/64"), cool_off)
+  var lan = lan_of("192.0.2.0/30", cool_off)
   _ = lan.assign(64496, left)
   _ = lan.assign(64497, left)
   _ = lan.leave(64497, left)
@@ -81,7 +80,7 @@ test "a LAN reads back under the widest and the narrowest prefixes" {
 }
 
 test "a restart keeps the order of the assignments, and a hold that has ended" {
-  var before = Lan.new(Prefixes.parse("192.0.2.0/24", "2001:db8::/64"), 1h)
+  var before = lan_of("192.0.2.0/24", with_cool_off: 1h)
   made = [3, 2, 1].map(number => before.assign(u32(number), start))
   _ = [before.leave(3, start), before.leave(2, start)]
   newest = before.assign(0, start + 1h)

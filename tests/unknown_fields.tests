@@ -2,19 +2,12 @@
 
 import addr { Addr }
 import json { Json, Tree }
-import peering { Lan, Prefixes }
-import time
-
-fn ip(text: Str) -> Addr { addr.parse(text) else panic("not an address") }
-
-const today = time.parse("2027-01-07T00:00:00Z") else panic("not a date")
-
-// This is how README.md loads a file.
-fn load(text: Str) -> Lan { json.decode_strict<Lan>(text) }
+import peering { Lan }
+import ../helpers { ip, lan_of, load, today }
 
 // .1 to .9 are reserved for AS64500, and AS64496 has .10.
 fn lan_labeled(label: Str) -> Lan {
-  var lan = Lan.new(Prefixes.parse("192.0.2.0/24", "2001:db8::/64"), 90 * 24h)
+  var lan = lan_of("192.0.2.0/24")
   _ = lan.reserve(ip("192.0.2.1"), ip("192.0.2.9"), :network(64500), label)
   expect lan.assign(64496, today).ipv4 == ip("192.0.2.10")
   lan
