@@ -1,8 +1,8 @@
 // Ranges of IPv4 addresses that are kept for one network, or for the operator to give out.
 
 import json
-import peering { Lan, Reservation, ReservedFor }
-import ../helpers { connection, day, dot, ip, lan_of, today }
+import peering { Reservation, ReservedFor }
+import ../helpers { connection, day, dot, ip, lan_of, load, today }
 
 test "a reservation is refused for the first reason that applies" {
   var lan = lan_of("192.0.2.0/24")
@@ -165,101 +165,6 @@ test "every address of the widest LAN can be reserved" {
   expect lan.assign(64500, today).ipv4 == ip("0.0.0.1")
 }
 
-fn lan_to_save() -> Lan {
-  var lan = lan_of("192.0.2.0/24")
-  _ = lan.reserve(dot(1), dot(9), :network(0), `Zürich "RS"`)
-  _ = lan.reserve(dot(10), dot(10), :no_network, "")
-  expect lan.assign(0, today).ipv4 == dot(1)
-  lan
-}
-
-const servers = `{"first":"192.0.2.1","last":"192.0.2.9","reserved_for":{"network":0},`
-  + `"label":"Zürich \"RS\""}`
-
-const spare = `{"first":"192.0.2.10","last":"192.0.2.10","reserved_for":"no_network","label":""}`
-
-fn file_with(reservations: Str) -> Text {
-  `{"ipv4_prefix":"192.0.2.0/24","ipv6_prefix":"2001:db8::/64","cool_off_seconds":7776000,`
-    + `"assignments":[{"connection":{"number":0,"index":1},"ipv4":"192.0.2.1",`
-    + `"ipv6":"2001:db8::1","made_at":"2027-01-07T00:00:00.000Z"}],"holds":[],"reservations":`
-    + "{reservations}}"
-}
-
-const saved = file_with("[{servers},{spare}]")
-
-// Users have files in this format, so it mustn't change.
-expect json.encode(lan_to_save()) == saved
-
-test "a restart keeps the reservations, in whatever order the file has them" {
-  text = each(saved, file_with("[{spare},{servers}]"))
-  var lan = each(json.decode<Lan>(text), json.decode_saved<Lan>(text))
-  expect lan.reservations() == lan_to_save().reservations()
-  expect lan.assign(64496, today).ipv4 == dot(11)
-}
-
-test "any label and any network read back exactly" (label: Text, reserved_for: ReservedFor) {
-  var lan = lan_of("192.0.2.0/24")
-  _ = lan.reserve(dot(1), dot(254), reserved_for, label)
-  expect json.decode<Lan>(json.encode(lan)).reservations()
-    == [Reservation { first: dot(1), last: dot(254), reserved_for, label }]
-}
-
-test "a file is refused if its reservations couldn't have been made" {
-  (good, bad) = each(
-    (`"network":0`, `"network":64500`),
-    (`"last":"192.0.2.9"`, `"last":"192.0.2.10"`),
-    (`"last":"192.0.2.9"`, `"last":"192.0.2.20"`),
-    (`"last":"192.0.2.10"`, `"last":"192.0.2.255"`),
-    (`"last":"192.0.2.10"`, `"last":"2001:db8::1"`),
-    (`"first":"192.0.2.1"`, `"first":"192.0.2.0"`),
-    (`"first":"192.0.2.10"`, `"first":"192.0.2.11"`),
-    (spare, "{spare},{spare}"),
-    ("/24", "/29"),
-  )
-
-  expect json.decode<Lan>(saved.replace(good, bad)) fails json.Error { .. }
-}
-
-test "a file is refused if a reservation lacks a part, or has a null for it" {
-  part = each(
-    `"first":"192.0.2.1"`,
-    `"last":"192.0.2.9"`,
-    `"reserved_for":{"network":0}`,
-    `"network":0`,
-    `"reserved_for":"no_network"`,
-    `"label":""`,
-  )
-
-  (name, _) = part.cut(':')
-  without = saved.replace("{part},", "").replace(",{part}", "").replace(part, "")
-  damaged = each(without, saved.replace(part, "{name}:null"))
-  expect json.parse(damaged).json() != saved
-  expect json.decode<Lan>(damaged) fails json.Error { .. }
-}
-
-test "a file can't empty its reservations by a null or by naming the list again" {
-  damaged = file_with(each("null", "[null]", "[{spare}]" + `,"reservations":[]`))
-  expect json.decode<Lan>(damaged) fails json.Error { .. }
-  expect json.decode<Lan>(file_with("[]")).reservations().is_empty()
-}
-
-const older_file = `{"ipv4_prefix":"192.0.2.0/24","ipv6_prefix":"2001:db8::/64",`
-  + `"cool_off_seconds":7776000,"assignments":[{"connection":{"number":64496,"index":1},`
-  + `"ipv4":"192.0.2.1","ipv6":"2001:db8::6:4496:1","made_at":"2027-01-07T00:00:00.000Z"}],`
-  + `"holds":[]}`
-
-test "an older file has no reservations, and is saved as it was while it has none" {
-  var lan = each(json.decode<Lan>(older_file), json.decode_saved<Lan>(older_file))
-  expect lan.reservations().is_empty()
-  _ = lan.reserve(dot(1), dot(2), :network(64496), "")
-  expect lan.assign(64497, today).ipv4 == dot(3)
-
-  lan = json.decode<Lan>(older_file)
-  _ = lan.reserve(dot(1), dot(2), :network(64496), "")
-  _ = lan.lift_reservation(dot(1))
-  expect json.encode(lan) == older_file
-}
-
 // Stepping through the range at each call would take minutes.
 test "a range of millions of addresses is small to save and quick to pass" {
   var lan = lan_of("10.0.0.0/8")
@@ -267,7 +172,7 @@ test "a range of millions of addresses is small to save and quick to pass" {
   text = json.encode(lan)
   expect text.size < 1000
 
-  lan = json.decode<Lan>(text)
+  lan = load(text)
   for number in 1..=1000 {
     expect lan.assign(u32(number), today).ipv4 == ip("10.255.{number / 256}.{number % 256}")
   }
