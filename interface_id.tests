@@ -2,7 +2,7 @@ expect encode(Connection { number: 64496, index: 1 }) == 0x0000_0006_4496_0001
 expect encode(Connection { number: 0, index: 1 }) == 1
 expect encode(Connection { number: 4_294_967_295, index: 9999 }) == 0x0042_9496_7295_9999
 
-test "in hexadecimal, it reads as the number and then the index" (connection: Connection) {
+test "an interface part reads in hex as the number and then the index" (connection: Connection) {
   digits = connection.number.zero_pad(12) + connection.index.zero_pad(4)
   expect encode(connection).hex(16) == digits
   expect decode(encode(connection)) == connection

@@ -1,6 +1,6 @@
 import ./helpers { connection, ip }
 
-test "the example in RFC 5963" {
+test "the example in RFC 5963 is encoded and decoded" {
   prefixes = Prefixes.parse("192.0.2.0/24", "2001:db8::/64")
   expect prefixes.encode(connection(64496, 1)) == ip("2001:db8::6:4496:1")
   expect prefixes.decode(ip("2001:db8::6:4496:1")) == connection(64496, 1)
@@ -48,7 +48,7 @@ test "members may have each IPv4 address but the first and the last" {
   expect not prefixes.is_ipv4_host(ip("::ffff:192.0.2.9"))
 }
 
-test "the widest IPv4 prefix" {
+test "members may have all but the ends of the widest IPv4 prefix" {
   prefixes = Prefixes.parse("0.0.0.0/0", "2001:db8::/64")
   expect prefixes.is_ipv4_host(ip(each("0.0.0.1", "255.255.255.254")))
   expect not prefixes.is_ipv4_host(ip(each("0.0.0.0", "255.255.255.255")))

@@ -1,4 +1,5 @@
-// README.md's steps for an operator who edits the saved file.
+// README.md's steps for an operator who corrects a wrong time, or changes the prefix or the
+// cool-off.
 
 import addr { Addr, Net }
 import json
@@ -43,6 +44,34 @@ test "a move that's dated far ahead needs its hold and its new connection correc
   expect lan.leave(64511, today) == [moved]
 }
 
+test "a connection that was made in the future can end once its time is corrected in the file" {
+  var lan = lan_of("192.0.2.0/24")
+  made = lan.assign(64496, day("2037-01-07"))
+  lan = edited(lan, "2037-01-07", "2027-01-07")
+  expect lan.leave(64496, day("2027-02-01")) == [made]
+}
+
+test "a connection that was made in the future can end then, and is held until a cool-off later" {
+  var lan = lan_of("192.0.2.0/24")
+  made = lan.assign(64496, day("2037-01-07"))
+  _ = lan.disconnect(made.connection, day("2037-01-07"))
+
+  now = day("2027-02-01")
+  expect lan.status(made.ipv4, now) is :held(hold) and lan.end_of(hold) == day("2037-04-07")
+  _ = lan.release_early(made.ipv4, now)
+  expect lan.assign(64497, now).ipv4 == made.ipv4
+}
+
+test "a file whose prefix is widened or whose cool-off is changed keeps its holds" {
+  var lan = lan_of("192.0.2.0/30", with_cool_off: 1h)
+  _ = [lan.assign(64496, today), lan.assign(64497, today)]
+  _ = lan.leave(64497, today)
+
+  lan = edited(edited(lan, "/30", "/29"), "3600", "7200")
+  expect lan.holds(today).map(hold => lan.end_of(hold)) == [today + 2h, today + 2h]
+  expect lan.assign(64498, today + 1h).ipv4 == ip("192.0.2.3")
+}
+
 // These are README.md's steps.
 fn widened(before: Lan, prefix: Str) -> Lan {
   narrow = before.prefixes.ipv4
@@ -70,7 +99,7 @@ test "a newcomer to a widened LAN doesn't get the old broadcast address" {
   expect lan.assign(64496, today).ipv4 == ip("192.0.3.0")
 }
 
-test "nor the old first address" {
+test "newcomers to a widened LAN don't get the old first address" {
   var lan = lan_of("192.0.3.0/24")
   expect fill(edit lan).size == 254
   lan = widened(lan, "192.0.2.0/23")

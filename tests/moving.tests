@@ -28,7 +28,7 @@ test "a moved router keeps its IPv4 address, is listed last, and has its old IPv
   expect lan.assign(64498, now).ipv4 == dot(3)
 }
 
-test "the new connection was made at the time of the move, even after a restart" {
+test "a moved connection was made at the time of the move, even after a restart" {
   var lan = lan_of("192.0.2.0/24")
   _ = [lan.assign(64496, today), lan.assign(64497, today)]
   moved = lan.move(connection(64496, 1), 64511, day("2027-02-01")).connection

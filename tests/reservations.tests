@@ -24,7 +24,7 @@ test "a reservation is refused for the first reason that applies" {
   expect lan.reservations() == [low, middle, high]
 }
 
-test "both ends have to be IPv4 addresses for members" {
+test "both ends of a reservation have to be IPv4 addresses for members" {
   var lan = lan_of("192.0.2.0/24")
   bad = ip(each("192.0.2.0", "192.0.2.255", "10.0.0.1", "::ffff:192.0.2.5", "2001:db8::6:4496:1"))
   (first, last) = each((bad, dot(5)), (dot(5), bad))
@@ -42,7 +42,7 @@ test "one shared address is an overlap, even for the same network, and neighbors
   expect lan.reservations() == [below, made, above]
 }
 
-test "the refusal names another network's lowest address, whichever was assigned first" {
+test "a refused reservation names another network's lowest address, whichever was assigned first" {
   var lan = lan_of("192.0.2.0/24")
   for last_byte in [7, 5, 6, 1] {
     _ = lan.assign_exactly(connection(u32(last_byte), 1), dot(last_byte), today)

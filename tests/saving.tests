@@ -127,7 +127,7 @@ test "any time and any cool-off read back exactly" (cool_off: Duration, left: Mo
   expect after == before
 }
 
-test "so do the longest cool-off, and the first and last Moments" {
+test "the longest cool-off, and the first and last Moments, read back exactly" {
   longest = Duration.from_ms(Int.max_value())
   left = each(start - longest, start + longest)
   before = lan_with_holds(longest, left)
@@ -414,7 +414,7 @@ test "a misspelled field is refused, and named" {
     and found == path
 }
 
-test "so is one that's added" {
+test "a field that's added to the file is refused, and named" {
   (next, added, path) = each(
     (`"cool_off_seconds"`, `"cool_off_days":180,`, "cool_off_days"),
     (`"ipv4"`, `"note":"rack 4",`, "assignments[0].note"),
@@ -426,7 +426,7 @@ test "so is one that's added" {
     and found == path
 }
 
-test "so is one that's added to a hold" {
+test "a field that's added to a hold is refused, and named" {
   var lan = lan_labeled("route servers")
   _ = lan.leave(64496, today)
   noted = json.encode(lan).replace(`"freed_at"`, `"note":"rack 4","freed_at"`)
@@ -460,10 +460,4 @@ test "no loader drops a field, whatever its name and wherever it is" (slip: Slip
     damaged = (slipped(file, field, slip) else continue).json()
     for loader in Loader.all { expect loader.load(damaged) is none }
   }
-}
-
-test "a file whose prefix is widened or whose cool-off is changed keeps its holds" {
-  var lan = json.decode<Lan>(held_file.replace("/30", "/29").replace("3600", "7200"))
-  expect lan.holds(start).map(hold => lan.end_of(hold)) == [start + 2h, start + 2h]
-  expect "{lan.assign(64498, start + 1h).ipv4}" == "192.0.2.3"
 }

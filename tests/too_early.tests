@@ -1,6 +1,5 @@
 // A connection can't end before it was made.
 
-import json
 import ../helpers { connection, day, ip, lan_of, load, restarted, today, undated_file }
 
 test "a leaving under a clock that was reset doesn't give a newcomer the address" {
@@ -46,7 +45,7 @@ test "a leaving names the latest time and then the lowest index, whatever order 
   expect lan.leave(64496, today) fails :too_early(connection(64496, 4), day("2027-03-01"))
 }
 
-test "another member's time doesn't count" {
+test "another member's connection doesn't make a leaving too early" {
   var lan = lan_of("192.0.2.0/24")
   made = lan.assign(64496, today)
   future = lan.assign(64497, day("2037-01-07"))
@@ -55,7 +54,7 @@ test "another member's time doesn't count" {
   expect lan.leave(64498, day("1970-01-01")) fails :not_a_member(64498)
 }
 
-test "nor does the time of a connection that has ended" {
+test "a connection that has ended doesn't make its member's leaving too early" {
   var lan = lan_of("192.0.2.0/24")
   kept = lan.assign(64496, today)
   _ = lan.assign(64496, day("2027-03-01"))
@@ -84,22 +83,4 @@ test "a connection from an older file can end at any time, even after a restart"
 test "a member whose connections are all from an older file can leave at any time" (now: Moment) {
   var lan = restarted(load(undated_file))
   expect lan.leave(64496, now).map(ended => ended.connection) == [connection(64496, 1)]
-}
-
-test "a connection that was made in the future can end once its time is corrected in the file" {
-  var lan = lan_of("192.0.2.0/24")
-  made = lan.assign(64496, day("2037-01-07"))
-  lan = load(json.encode(lan).replace("2037-01-07", "2027-01-07"))
-  expect lan.leave(64496, day("2027-02-01")) == [made]
-}
-
-test "or it can end at that future time, and is held from now until a cool-off after it" {
-  var lan = lan_of("192.0.2.0/24")
-  made = lan.assign(64496, day("2037-01-07"))
-  _ = lan.disconnect(made.connection, day("2037-01-07"))
-
-  now = day("2027-02-01")
-  expect lan.status(made.ipv4, now) is :held(hold) and lan.end_of(hold) == day("2037-04-07")
-  _ = lan.release_early(made.ipv4, now)
-  expect lan.assign(64497, now).ipv4 == made.ipv4
 }
