@@ -76,12 +76,12 @@ test problem_with {
 
 expect "{NegativeCoolOff {}}" == "the cool-off can't be negative"
 
+const the_rules = "must have valid prefixes and a cool-off of 0 or more, and list each address once, as the LAN would assign it, with only reservations that it could have made"
+
 test "a file that breaks a rule is told the rules" {
   broken = json.encode(lan_of("192.0.2.0/30")).replace("/30", "/31")
-  expect json.decode<Lan>(broken) fails json.Error {
-    reason: "must have valid prefixes and a cool-off of 0 or more, and list each address once, as the LAN would assign it, with only reservations that it could have made",
-    ..,
-  }
+  expect load(broken) fails json.Error { reason, .. } and "{reason}" == the_rules
+  expect json.decode<Lan>(broken) fails json.Error { reason: same, .. } and "{same}" == the_rules
 }
 
 test "a loader that would let something through is told of one that says where it is" {

@@ -4,7 +4,7 @@
 import addr { Addr, Net }
 import json { Json, Tree }
 import peering { Lan, Prefixes, Reservation, ReservedFor }
-import ../helpers { dot, ip, lan_of, load, start, today }
+import ../helpers { dot, lan_of, load, start, today }
 
 // Every way in which a tool might read the file.
 type Loader =
@@ -30,6 +30,22 @@ fn Loader.load(self, text: Str) -> Lan? {
   } catch _ {
     none
   }
+}
+
+// Loads a file as README.md shows, and checks that every other loader finds the same in it.
+fn load_every_way(text: Str) -> Lan {
+  lan = load(text)
+  for loader in Loader.all {
+    expect loader.load(text) is some(other)
+      and other == lan
+      and json.encode(other) == json.encode(lan)
+  }
+
+  lan
+}
+
+fn expect_refused(text: Str) {
+  for loader in Loader.all { expect loader.load(text) is none }
 }
 
 // The layout, and the sample files that the tests below start from.
@@ -83,8 +99,8 @@ expect json.encode(lan_with_reservations()) == reserved_file
 // .1 to .9 are reserved for AS64500, and AS64496 has .10.
 fn lan_labeled(label: Str) -> Lan {
   var lan = lan_of("192.0.2.0/24")
-  _ = lan.reserve(ip("192.0.2.1"), ip("192.0.2.9"), :network(64500), label)
-  expect lan.assign(64496, today).ipv4 == ip("192.0.2.10")
+  _ = lan.reserve(dot(1), dot(9), :network(64500), label)
+  expect lan.assign(64496, today).ipv4 == dot(10)
   lan
 }
 
@@ -95,12 +111,12 @@ fn newcomer_gets(text: Str) -> Addr {
   lan.assign(64497, today).ipv4
 }
 
-expect newcomer_gets(labeled_file()) == ip("192.0.2.11")
+expect newcomer_gets(labeled_file()) == dot(11)
 
 // It has an assignment, holds, and both kinds of reservation.
 fn full_file() -> Tree {
   var lan = lan_labeled("route servers")
-  _ = lan.reserve(ip("192.0.2.20"), ip("192.0.2.29"), :no_network, "reseller")
+  _ = lan.reserve(dot(20), dot(29), :no_network, "reseller")
   _ = lan.assign(64497, today)
   _ = lan.leave(64497, today)
   json.parse(json.encode(lan)).tree()
@@ -110,18 +126,18 @@ fn full_file() -> Tree {
 
 test "every loader reads a file that has no slip" {
   text = full_file().json()
-  expect each(Loader.all).load(text).map(lan => json.encode(lan)) == text
+  expect json.encode(load_every_way(text)) == text
 }
 
 test "a hold survives a restart" {
-  var lan = json.decode<Lan>(held_file)
+  var lan = load_every_way(held_file)
   expect lan.assign(64498, start + 1h - 1us) fails :no_ipv4_left
   expect "{lan.assign(64498, start + 1h).ipv4}" == "192.0.2.2"
 }
 
 test "any time and any cool-off read back exactly" (cool_off: Duration, left: Moment) {
   before = lan_with_holds(cool_off.abs(), left)
-  after = json.decode<Lan>(json.encode(before))
+  after = load_every_way(json.encode(before))
   expect after.cool_off == before.cool_off
   expect after.holds(left - 1us) == before.holds(left - 1us)
   expect after == before
@@ -131,7 +147,7 @@ test "the longest cool-off, and the first and last Moments, read back exactly" {
   longest = Duration.from_ms(Int.max_value())
   left = each(start - longest, start + longest)
   before = lan_with_holds(longest, left)
-  after = json.decode<Lan>(json.encode(before))
+  after = load_every_way(json.encode(before))
   expect after.cool_off == longest and after.holds(left).map(hold => hold.freed_at) == [left, left]
   expect after == before
 }
@@ -143,7 +159,7 @@ fn expect_restart_keeps(prefixes: Prefixes, staying: u32, leaving: u32) {
   kept = before.assign(staying, start)
   _ = before.disconnect(gone.connection, start)
 
-  after = json.decode<Lan>(json.encode(before))
+  after = load_every_way(json.encode(before))
   expect after.prefixes.ipv4 == prefixes.ipv4 and after.prefixes.ipv6 == prefixes.ipv6
   expect after.assignments() == [kept]
   expect after.holds(start) == before.holds(start) and after.holds(start).size == 2
@@ -175,14 +191,14 @@ test "a restart keeps the order of the assignments, and a hold that has ended" {
   _ = [before.leave(3, start), before.leave(2, start)]
   newest = before.assign(0, start + 1h)
 
-  after = json.decode<Lan>(json.encode(before))
+  after = load_every_way(json.encode(before))
   expect after.assignments() == [made[2], newest]
   expect after.holds(start).map(hold => hold.address) == [made[1].ipv4, made[1].ipv6, made[0].ipv6]
 }
 
 test "a restart keeps the reservations, in whatever order the file has them" {
   text = each(reserved_file, file_with_reservations("[{spare},{servers}]"))
-  var lan = each(json.decode<Lan>(text), json.decode_saved<Lan>(text))
+  var lan = load_every_way(text)
   expect lan.reservations() == lan_with_reservations().reservations()
   expect lan.assign(64496, today).ipv4 == dot(11)
 }
@@ -190,7 +206,7 @@ test "a restart keeps the reservations, in whatever order the file has them" {
 test "any label and any network read back exactly" (label: Text, reserved_for: ReservedFor) {
   var lan = lan_of("192.0.2.0/24")
   _ = lan.reserve(dot(1), dot(254), reserved_for, label)
-  expect json.decode<Lan>(json.encode(lan)).reservations()
+  expect load_every_way(json.encode(lan)).reservations()
     == [Reservation { first: dot(1), last: dot(254), reserved_for, label }]
 }
 
@@ -200,7 +216,7 @@ test "a label isn't taken for a field, and the fields' order and spacing don't m
   sorted.sort()
   expect sorted.json() != json.encode(lan)
 
-  loaded = load(each(json.encode(lan), json.pretty(sorted.json())))
+  loaded = load_every_way(each(json.encode(lan), json.pretty(sorted.json())))
   expect loaded.reservations().map(reservation => reservation.label) == [`"reservation":[]`]
   expect loaded == lan
 }
@@ -227,7 +243,7 @@ const with_reservations = with_times.replace(
 
 test "a file of any version loads with all that it has, whichever way a tool reads it" {
   text = each(without_times, with_times, with_reservations)
-  lan = each(json.decode<Lan>(text), json.decode_strict<Lan>(text), json.decode_saved<Lan>(text))
+  lan = load_every_way(text)
   expect json.encode(lan) == text
 }
 
@@ -236,7 +252,7 @@ const made_at = `,"made_at":"2027-01-15T08:00:00.000Z"`
 test "a file without made_at loads, and is saved as it was" {
   older = held_file.replace(made_at, "")
   expect older != held_file
-  expect json.encode(each(json.decode<Lan>(older), json.decode_saved<Lan>(older))) == older
+  expect json.encode(load_every_way(older)) == older
 }
 
 const unreserved_file = `{"ipv4_prefix":"192.0.2.0/24","ipv6_prefix":"2001:db8::/64",`
@@ -245,12 +261,12 @@ const unreserved_file = `{"ipv4_prefix":"192.0.2.0/24","ipv6_prefix":"2001:db8::
   + `"holds":[]}`
 
 test "an older file has no reservations, and is saved as it was while it has none" {
-  var lan = each(json.decode<Lan>(unreserved_file), json.decode_saved<Lan>(unreserved_file))
+  var lan = load_every_way(unreserved_file)
   expect lan.reservations().is_empty()
   _ = lan.reserve(dot(1), dot(2), :network(64496), "")
   expect lan.assign(64497, today).ipv4 == dot(3)
 
-  lan = json.decode<Lan>(unreserved_file)
+  lan = load_every_way(unreserved_file)
   _ = lan.reserve(dot(1), dot(2), :network(64496), "")
   _ = lan.lift_reservation(dot(1))
   expect json.encode(lan) == unreserved_file
@@ -260,7 +276,7 @@ test "a file that just lacks made_at and the reservations loads" {
   var file = json.parse(labeled_file()).tree()
   expect file.remove("reservations") is not none
   expect file.remove_at(["assignments", "0", "made_at"]) is not none
-  expect newcomer_gets(file.json()) == ip("192.0.2.1")
+  expect newcomer_gets(file.json()) == dot(1)
 }
 
 // Files that are damaged, or break a rule.
@@ -282,26 +298,17 @@ fn fields_of(tree: Tree, path: List<Text>) -> List<List<Text>> {
 
 // A default for any of these would give out addresses that are in use, or cut a cool-off short.
 test "a file that has lost any field but made_at is refused" {
-  name = each(
-    "ipv4_prefix",
-    "ipv6_prefix",
-    "cool_off_seconds",
-    "assignments",
-    "holds",
-    "connection",
-    "number",
-    "index",
-    "ipv4",
-    "ipv6",
-    "address",
-    "freed_at",
-  )
+  var file = json.parse(held_file).tree()
+  fields = fields_of(file, []).filter(path => not path.has("made_at"))
+  field = fields[each(0..fields.size)]
 
-  // Each place that has the name loses it in turn. `decode` reports that before the unknown name.
-  pieces = held_file.split_text("\"{name}\":").list()
-  lost = each(1..pieces.size)
-  damaged = [pieces[..lost], pieces[lost..]].map(part => part.join("\"{name}\":")).join(`"other":`)
-  expect json.decode<Lan>(damaged) fails json.Error { cause: :missing, .. }
+  // A field that's misspelled is lost too. `json.decode` reports that before the unknown name.
+  misspelled = try slipped(file, field, :rename("other"))
+  expect json.decode<Lan>(misspelled.json()) fails json.Error { cause: :missing, .. }
+
+  expect file.remove_at(field.map(step => step[..])) is not none
+  expect load(file.json()) fails json.Error { cause: :missing, .. }
+  expect_refused(file.json())
 }
 
 test "a file is refused if a reservation lacks a part, or has a null for it" {
@@ -318,7 +325,7 @@ test "a file is refused if a reservation lacks a part, or has a null for it" {
   without = reserved_file.replace("{part},", "").replace(",{part}", "").replace(part, "")
   damaged = each(without, reserved_file.replace(part, "{name}:null"))
   expect json.parse(damaged).json() != reserved_file
-  expect json.decode<Lan>(damaged) fails json.Error { .. }
+  expect_refused(damaged)
 }
 
 test "a file whose made_at isn't one time is refused" {
@@ -334,8 +341,7 @@ test "a file whose made_at isn't one time is refused" {
     `"2027-01-15T08:00:00Z"` + made_at,
   )
   damaged = held_file.replace(made_at, `,"made_at":` + bad)
-  expect json.decode<Lan>(damaged) fails json.Error { .. }
-  expect json.decode_saved<Lan>(damaged) fails json.Error { .. }
+  expect_refused(damaged)
 }
 
 test "a file can't empty a list by a null or by naming it again" {
@@ -343,19 +349,17 @@ test "a file can't empty a list by a null or by naming it again" {
   var nulled = json.parse(held_file).tree()
   expect nulled.put(list, :null)
   damaged = each(nulled.json(), held_file.replace("]}", "],\"{list}\":[]}"))
-  expect json.decode<Lan>(damaged) fails json.Error { .. }
+  expect_refused(damaged)
 }
 
 test "a file can't empty its reservations by a null or by naming the list again" {
   damaged = file_with_reservations(each("null", "[null]", "[{spare}]" + `,"reservations":[]`))
-  expect json.decode<Lan>(damaged) fails json.Error { .. }
-  expect json.decode<Lan>(file_with_reservations("[]")).reservations().is_empty()
+  expect_refused(damaged)
+  expect load_every_way(file_with_reservations("[]")).reservations().is_empty()
 }
 
 test "a file that's cut short is refused" {
-  for size in 0..held_file.size {
-    expect json.decode<Lan>(held_file[..size]) fails json.Error { .. }
-  }
+  for size in 0..held_file.size { expect_refused(held_file[..size]) }
 }
 
 test "a file that breaks a rule is refused" {
@@ -382,7 +386,7 @@ test "a file that breaks a rule is refused" {
     ),
   )
 
-  expect json.decode<Lan>(held_file.replace(good, bad)) fails json.Error { .. }
+  expect_refused(held_file.replace(good, bad))
 }
 
 test "a file is refused if its reservations couldn't have been made" {
@@ -398,7 +402,7 @@ test "a file is refused if its reservations couldn't have been made" {
     ("/24", "/29"),
   )
 
-  expect json.decode<Lan>(reserved_file.replace(good, bad)) fails json.Error { .. }
+  expect_refused(reserved_file.replace(good, bad))
 }
 
 // Unknown fields. One that was skipped would be lost at the next save.
@@ -457,7 +461,6 @@ fn slipped(take file: Tree, field: List<Text>, slip: Slip) -> Tree? {
 test "no loader drops a field, whatever its name and wherever it is" (slip: Slip) {
   file = full_file()
   for field in fields_of(file, []) {
-    damaged = (slipped(file, field, slip) else continue).json()
-    for loader in Loader.all { expect loader.load(damaged) is none }
+    if slipped(file, field, slip) is some(damaged) { expect_refused(damaged.json()) }
   }
 }
