@@ -4,7 +4,7 @@
 import addr { Addr, Net }
 import json
 import peering { Lan }
-import ../helpers { day, ip, lan_of, load, today }
+import ../helpers { connection, day, ip, lan_of, load, today }
 
 const mistyped = day("2072-01-07")
 
@@ -70,6 +70,27 @@ test "a file whose prefix is widened or whose cool-off is changed keeps its hold
   lan = edited(edited(lan, "/30", "/29"), "3600", "7200")
   expect lan.holds(today).map(hold => lan.end_of(hold)) == [today + 2h, today + 2h]
   expect lan.assign(64498, today + 1h).ipv4 == ip("192.0.2.3")
+}
+
+test "a cool-off that's shortened in the file applies to the holds that are there" {
+  var lan = lan_of("192.0.2.0/24")
+  _ = lan.assign(64496, today)
+  _ = lan.leave(64496, today)
+
+  lan = edited(lan, "7776000", "2592000")
+  end = day("2027-02-06")
+  expect lan.holds(today).map(hold => lan.end_of(hold)) == [end, end]
+  expect lan.assign(64497, end - 1us).ipv4 == ip("192.0.2.2")
+  expect lan.assign(64498, end).ipv4 == ip("192.0.2.1")
+}
+
+test "a prefix can't be narrowed past a held address" {
+  var lan = lan_of("192.0.2.0/24")
+  expect edited(lan, "/24", "/25") succeeds
+
+  _ = lan.assign_exactly(connection(64498, 1), ip("192.0.2.200"), today)
+  _ = lan.leave(64498, today)
+  expect edited(lan, "/24", "/25") fails json.Error { .. }
 }
 
 // These are README.md's steps.

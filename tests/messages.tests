@@ -48,6 +48,14 @@ test "a refusal about a reservation names what's in the way" {
   expect message_of(() => lan.lift_reservation(ip("192.0.2.3"))) == "192.0.2.3 isn't reserved"
 }
 
+test "a refusal names a reservation of one address as a range" {
+  var lan = lan_of("192.0.2.0/24")
+  address = ip("192.0.2.10")
+  _ = lan.reserve(address, address, :no_network, "")
+  expect message_of(() => lan.reserve(address, address, :no_network, ""))
+    == "192.0.2.10 to 192.0.2.10 is already reserved"
+}
+
 test "a member with no index left is named" {
   var lan = lan_of("10.0.0.0/16")
   for index in 1..=9999 {

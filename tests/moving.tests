@@ -135,3 +135,34 @@ test "a router keeps an address that's reserved for no network, though its new n
   expect lan.move(made.connection, 64497, today).ipv4 == dot(12)
   expect restarted(lan).reservations() == [spare, own]
 }
+
+test "a network is a member until its last connection ends or moves" {
+  var lan = lan_of("192.0.2.0/24")
+  _ = [lan.assign(64496, today), lan.assign(64496, today)]
+  expect lan.is_member(64496)
+  _ = lan.disconnect(connection(64496, 1), today)
+  expect lan.is_member(64496)
+
+  _ = lan.move(connection(64496, 2), 64511, today)
+  after = each(lan, restarted(lan))
+  expect not after.is_member(64496) and after.is_member(64511)
+}
+
+test "a router that moves back after an early release has its old addresses" {
+  var lan = lan_of("192.0.2.0/24")
+  made = lan.assign(64496, today)
+  away = lan.move(made.connection, 64511, today)
+  expect lan.release_early(dot(1), today) fails :not_held(dot(1))
+  _ = lan.release_early(ip("2001:db8::6:4496:1"), today)
+
+  expect lan.move(away.connection, 64496, today) == assignment(64496, 1, 1, "2001:db8::6:4496:1")
+  expect held(lan, today) == [(ip("2001:db8::6:4511:1"), day("2027-04-07"))]
+}
+
+test "with a cool-off of zero, a move holds nothing, and the router can move back at once" {
+  var lan = lan_of("192.0.2.0/24", with_cool_off: 0s)
+  made = lan.assign(64496, today)
+  away = lan.move(made.connection, 64511, today)
+  expect lan.holds(today).is_empty()
+  expect lan.move(away.connection, 64496, today) == assignment(64496, 1, 1, "2001:db8::6:4496:1")
+}

@@ -149,6 +149,18 @@ test "a reservation outlasts an early release" {
   expect again.ipv4 == dot(1) and again.connection.index == 2
 }
 
+test "a member can't have back a released address that's been reserved for another network" {
+  var lan = lan_of("192.0.2.0/24")
+  _ = lan.assign(64496, today)
+  _ = lan.leave(64496, today)
+  _ = lan.reserve(dot(1), dot(1), :network(64500), "")
+  _ = lan.release_early(dot(1), today)
+  expect lan.assign_exactly(connection(64496, 2), dot(1), today) fails :reserved(dot(1), 64500)
+
+  _ = lan.lift_reservation(dot(1))
+  expect lan.assign_exactly(connection(64496, 2), dot(1), today).ipv4 == dot(1)
+}
+
 test "a network fills its reservations in order of address, and then the gaps" {
   var lan = lan_of("192.0.2.0/29")
   _ = lan.reserve(dot(6), dot(6), :network(0), "")

@@ -221,6 +221,18 @@ test "a label isn't taken for a field, and the fields' order and spacing don't m
   expect loaded == lan
 }
 
+test "a label may be written as a surrogate pair, but not as half of one" {
+  lan = load_every_way(labeled_file().replace("route servers", `\ud83d\ude00`))
+  expect lan.reservations().map(reservation => reservation.label) == ["\u{1F600}"]
+  expect_refused(labeled_file().replace("route servers", `\ud800`))
+}
+
+test "the cool-off may be written with a decimal point, but an index or a network number can't" {
+  expect load_every_way(labeled_file().replace("7776000", "7776000.0")).cool_off == 90 * 24h
+  number = each(`"index":1`, `"number":64496`, `"network":64500`)
+  expect_refused(labeled_file().replace(number, "{number}.0"))
+}
+
 // The files of earlier versions.
 
 // The package has had three layouts. These pieces are from files that its versions really wrote.
@@ -356,6 +368,11 @@ test "a file can't empty its reservations by a null or by naming the list again"
   damaged = file_with_reservations(each("null", "[null]", "[{spare}]" + `,"reservations":[]`))
   expect_refused(damaged)
   expect load_every_way(file_with_reservations("[]")).reservations().is_empty()
+}
+
+test "a file that has its cool-off twice is refused" {
+  field = `"cool_off_seconds":7776000,`
+  expect_refused(labeled_file().replace(field, field + field))
 }
 
 test "a file that's cut short is refused" {
