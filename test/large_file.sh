@@ -1,15 +1,10 @@
 #!/bin/sh
 # A full /9 is saved as over 1 GiB, which is more than some of std's JSON calls take. This checks that
 # a file of that size is still read whole or refused. It's padded with spaces, to be quick.
-set -e
+. test/common.sh
 
-work=$(mktemp -d)
-trap 'rm -rf "$work"' EXIT
-
-# As in ban.sh, the copy leaves out the line that would have the package proved again.
-mkdir -p "$work/peering" "$work/tool/src"
-cp ./*.stet "$work/peering"
-grep -vx 'must not panic' peering.stet > "$work/peering/peering.stet"
+copy_package "$work/peering"
+mkdir -p "$work/tool/src"
 cp package.stet "$work/tool"
 cd "$work/tool"
 

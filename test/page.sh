@@ -1,16 +1,9 @@
 #!/bin/sh
 # A web page's `json.try_decode` hands Lan's reader a value that the browser has already parsed,
 # which no other test does. So this checks in a page that a file loads whole or is refused.
-set -e
+. test/common.sh
 
-work=$(mktemp -d)
-trap 'rm -rf "$work"' EXIT
-
-# As in ban.sh, the copy leaves out the line that would have the package proved again.
-mkdir "$work/peering"
-cp ./*.stet "$work/peering"
-grep -vx 'must not panic' peering.stet > "$work/peering/peering.stet"
-
+copy_package "$work/peering"
 cd "$work"
 stet new project tool empty
 cd project

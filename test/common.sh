@@ -1,0 +1,15 @@
+# The setup for a script that uses the package from a project of its own. Source it from the
+# package's top. `package` is then that folder, and `work` is an empty one that's removed at the end.
+set -e
+
+package=$PWD
+work=$(mktemp -d)
+trap 'rm -rf "$work"' EXIT
+
+# Copies the package to a new folder ($1), without `must not panic`. That line has a user's project
+# prove the package's claims, which takes over a minute and changes nothing that the package does.
+copy_package() {
+  mkdir "$1"
+  cp "$package"/*.stet "$1"
+  grep -vx 'must not panic' "$package/peering.stet" > "$1/peering.stet"
+}
