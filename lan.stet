@@ -44,17 +44,17 @@ pub type Lan {
   claim every address, hold in @freed { hold.address == address and not @assigned.has(address) }
   claim every _, hold in @freed { was_assignable(@prefixes, hold) }
   claim every reservation in @reserved.all { is_inside(@prefixes, reservation) }
-  claim every address, entry in @assigned { @reserved.allow(address, entry.connection.number) }
+  claim every address, entry in @assigned { @reserved.is_open_to(address, entry.connection.number) }
 
   // These bind a method that's added later too. The exceptions have claims of their own, and one
   // that's added to them belongs in proved.stet's `Call`, which proves the rules for it.
   claim every pub method { @has_settings_of(old self) }
-  claim every pub method except [leave, disconnect, move] { @keeps_owners_of(old self) }
+  claim every pub method except [leave, disconnect, move] { @keeps_connections_of(old self) }
   claim every pub method except [assign, assign_exactly, move, release_early] {
     @keeps_holds_of(old self)
   }
 
-  claim every pub method except [assign, assign_exactly, move] { (old self).keeps_owners_of(self) }
+  claim every pub method except [assign, assign_exactly, move] { @adds_no_connection_to(old self) }
   claim every pub method except [reserve, lift_reservation] { identical(@reserved, old @reserved) }
 
 spec fn fits(prefixes: Prefixes, entry: Entry) -> Bool {
@@ -152,10 +152,10 @@ pub fn Lan.status(self, address: Addr, now: Moment) -> Status {
       @is_free(address, now) and @reserved.all.has(reservation) and reservation.includes(address)
     :free => @is_free(address, now)
       and is_for_members(@prefixes, address)
-      and not @reserved.include(address)
+      and not @reserved.is_reserved(address)
     :unassignable => @is_free(address, now)
       and not is_for_members(@prefixes, address)
-      and not @reserved.include(address)
+      and not @reserved.is_reserved(address)
   }
 
   prove every connection: Connection {
@@ -252,7 +252,7 @@ pub fn Lan.assign(edit self, number: NetworkNumber, now: Moment) -> Assignment f
     fails :no_ipv4_left
   }
 
-  claim if succeeds { not @reserved.keep(result.ipv4, :no_network) }
+  claim if succeeds { not @reserved.is_reserved_for(result.ipv4, :no_network) }
 
   ipv4 = @lowest_free_ipv4(number, now) else fail :no_ipv4_left
   connection = @lowest_free_connection(number, now) else fail :no_index_left(number)
@@ -268,7 +268,7 @@ pub fn Lan.assign_exactly(edit self, connection: Connection, ipv4: Addr, now: Mo
     fails Refusal {
   claim succeeds
     == (@prefixes.is_ipv4_host(ipv4)
-      and @reserved.allow(ipv4, connection.number)
+      and @reserved.is_open_to(ipv4, connection.number)
       and (old self).is_free(ipv4, now)
       and (old self).is_free(@prefixes.encode(connection), now))
   claim if succeeds {
@@ -277,8 +277,10 @@ pub fn Lan.assign_exactly(edit self, connection: Connection, ipv4: Addr, now: Mo
     identical(self, old self)
   }
 
-  claim if not @reserved.allow(ipv4, connection.number) {
-    fails :reserved(named, other) and named == ipv4 and @reserved.keep(ipv4, :network(other))
+  claim if not @reserved.is_open_to(ipv4, connection.number) {
+    fails :reserved(named, other)
+      and named == ipv4
+      and @reserved.is_reserved_for(ipv4, :network(other))
   }
 
   if not @prefixes.is_ipv4_host(ipv4) { fail :unassignable(ipv4) }
@@ -302,7 +304,7 @@ pub fn Lan.leave(edit self, number: NetworkNumber, now: Moment) -> List<Assignme
     fails :too_early(named, made_at) and (old self).is_newest(number, named, made_at)
   }
 
-  claim if succeeds { @only_freed(old self, number, none, now) } else { identical(self, old self) }
+  claim if succeeds { @only_ended(old self, number, none, now) } else { identical(self, old self) }
   claim if succeeds {
     are_apart(result) and every assignment: Assignment {
       result.has(assignment)
@@ -323,7 +325,7 @@ pub fn Lan.leave(edit self, number: NetworkNumber, now: Moment) -> List<Assignme
   }
 
   if too_early(ending, now) is some(refusal) { fail refusal }
-  @free(number, none, now)
+  @end_connections(number, none, now)
   ending.map(entry => entry.assignment())
 }
 
@@ -339,7 +341,7 @@ pub fn Lan.disconnect(edit self, connection: Connection, now: Moment) -> Assignm
 
   claim if succeeds {
     (old self).assignment_of(@prefixes.encode(connection)) == result
-      and @only_freed(old self, connection.number, connection.index, now)
+      and @only_ended(old self, connection.number, connection.index, now)
   } else {
     identical(self, old self)
   }
@@ -352,7 +354,7 @@ pub fn Lan.disconnect(edit self, connection: Connection, now: Moment) -> Assignm
   prove @is_owned_by(ending.ipv6, connection.number, connection.index)
     and @made_at(ending.ipv6) == ending.made_at
   if too_early([ending], now) is some(refusal) { fail refusal }
-  @free(connection.number, connection.index, now)
+  @end_connections(connection.number, connection.index, now)
   ending.assignment()
 }
 
@@ -369,7 +371,7 @@ pub fn Lan.move(edit self, connection: Connection, number: NetworkNumber, now: M
       fails :too_early(named, time) and named == connection and time == made_at
     } else if not before.has_free_index(number, now) {
       fails :no_index_left(named) and named == number
-    } else if not @reserved.allow(entry.ipv4, number) {
+    } else if not @reserved.is_open_to(entry.ipv4, number) {
       fails :reserved(named, other) and named == entry.ipv4 and other == connection.number
     } else {
       succeeds and result.connection.number == number and result.ipv4 == entry.ipv4
@@ -389,7 +391,7 @@ pub fn Lan.move(edit self, connection: Connection, number: NetworkNumber, now: M
   // move.
   proof decode_undoes_encode(@prefixes, connection)
   proof decode_undoes_encode(@prefixes, ending.connection)
-  prove ending.connection == connection and @reserved.allow(ending.ipv4, connection.number)
+  prove ending.connection == connection and @reserved.is_open_to(ending.ipv4, connection.number)
   if number == connection.number { fail :same_number(connection) }
   if too_early([ending], now) is some(refusal) { fail refusal }
   successor = @lowest_free_connection(number, now) else fail :no_index_left(number)
@@ -458,9 +460,9 @@ pub fn Lan.reserve(
 
 // Lifts the whole of the reservation that covers this address, and returns it. No cool-off starts.
 pub fn Lan.lift_reservation(edit self, address: Addr) -> Reservation fails Refusal {
-  claim succeeds == (old @reserved).include(address)
+  claim succeeds == (old @reserved).is_reserved(address)
   claim if succeeds {
-    result.includes(address) and (old @reserved).only_added(@reserved, result)
+    result.includes(address) and @reserved.only_removed(old @reserved, result)
   } else {
     identical(self, old self)
   }
@@ -513,9 +515,10 @@ fn too_early(ending: [Entry], now: Moment) -> Refusal? {
   if now < made_at { :too_early(newest, made_at) } else { none }
 }
 
-// Frees the member's connection with this index, or with no index, all of its connections.
-fn Lan.free(edit self, number: NetworkNumber, index: Index?, now: Moment) {
-  claim @only_freed(old self, number, index, now)
+// Ends the member's connection with this index, or with no index, all of its connections. Their
+// addresses are held from `now`.
+fn Lan.end_connections(edit self, number: NetworkNumber, index: Index?, now: Moment) {
+  claim @only_ended(old self, number, index, now)
 
   for address, entry in @assigned {
     invariant every other: Addr {
@@ -560,11 +563,11 @@ fn Lan.lowest_free_ipv4(self, number: NetworkNumber, now: Moment) -> Addr? {
     @prefixes.is_ipv4_host(ipv4)
       and @is_free(ipv4, now)
       and @is_first_choice(ipv4, number, now)
-      and @reserved.allow(ipv4, number)
+      and @reserved.is_open_to(ipv4, number)
   }
 
   claim (result is not none) == @has_free_ipv4(number, now)
-  claim if result is some(ipv4) { not @reserved.keep(ipv4, :no_network) }
+  claim if result is some(ipv4) { not @reserved.is_reserved_for(ipv4, :no_network) }
 
   @lowest_free_reserved_for(number, now) else @lowest_free_unreserved(now)
 }
@@ -686,11 +689,11 @@ spec fn is_for_members(prefixes: Prefixes, address: Addr) -> Bool {
 }
 
 spec fn Lan.is_free_in_own(self, address: Addr, number: NetworkNumber, now: Moment) -> Bool {
-  @is_free(address, now) and @reserved.keep(address, :network(number))
+  @is_free(address, now) and @reserved.is_reserved_for(address, :network(number))
 }
 
 spec fn Lan.is_free_and_unreserved(self, address: Addr, now: Moment) -> Bool {
-  @prefixes.is_ipv4_host(address) and @is_free(address, now) and not @reserved.include(address)
+  @prefixes.is_ipv4_host(address) and @is_free(address, now) and not @reserved.is_reserved(address)
 }
 
 spec fn Lan.has_free_ipv4(self, number: NetworkNumber, now: Moment) -> Bool {
@@ -748,8 +751,14 @@ spec fn Lan.has_settings_of(self, other: Lan) -> Bool {
   @prefixes == other.prefixes and @cool_off == other.cool_off
 }
 
-spec fn Lan.keeps_owners_of(self, before: Lan) -> Bool {
+// Every connection from before is still here, with the same addresses and time.
+spec fn Lan.keeps_connections_of(self, before: Lan) -> Bool {
   every address, entry in before.assigned { @assigned.get(address) == entry }
+}
+
+// Every connection that's here was there before, with the same addresses and time.
+spec fn Lan.adds_no_connection_to(self, before: Lan) -> Bool {
+  every address, entry in @assigned { before.assigned.get(address) == entry }
 }
 
 spec fn Lan.keeps_holds_of(self, before: Lan) -> Bool {
@@ -800,7 +809,7 @@ spec fn Lan.is_newest(self, number: NetworkNumber, named: Connection, made_at: M
 }
 
 // The addresses of those connections are held from now on, and nothing else has changed.
-spec fn Lan.only_freed(
+spec fn Lan.only_ended(
   self,
   before: Lan,
   number: NetworkNumber,

@@ -41,7 +41,7 @@ internal fn Reservations.new() -> Reservations { Reservations { all: [] } }
 internal fn Reservations.of(listed: [Reservation]) -> Reservations? {
   proved require every one in listed { one.first is :v4(_) and one.last is :v4(_) }
   claim (result is not none) == could_be_made(listed)
-  claim if result is some(made) { made.are(listed) }
+  claim if result is some(made) { made.has_exactly(listed) }
 
   var all = copy listed
   all.sort_with((a, b) => a.first.is_before(b.first))
@@ -66,8 +66,10 @@ internal fn Reservations.covering(self, address: Addr) -> read Reservation? {
 
 // If the address is reserved for a network other than this one, returns that network.
 internal fn Reservations.barring(self, address: Addr, number: NetworkNumber) -> NetworkNumber? {
-  claim (result is none) == @allow(address, number)
-  claim if result is some(other) { other != number and @keep(address, :network(other)) }
+  claim (result is none) == @is_open_to(address, number)
+  claim if result is some(other) {
+    other != number and @is_reserved_for(address, :network(other))
+  }
 
   (try @covering(address)).network_other_than(number)
 }
@@ -93,9 +95,9 @@ internal fn Reservations.add(edit self, take added: Reservation) {
 // Removes the one that covers this address, and returns it.
 internal fn Reservations.remove(edit self, address: Addr) -> Reservation? {
   claim if result is some(removed) {
-    removed.includes(address) and (old self).only_added(self, removed)
+    removed.includes(address) and @only_removed(old self, removed)
   } else {
-    not @include(address) and identical(self, old self)
+    not @is_reserved(address) and identical(self, old self)
   }
 
   if @covering(address) is none { return none }
@@ -116,6 +118,7 @@ internal spec fn Reservation.is_range(self) -> Bool {
   @first is :v4(_) and @last is :v4(_) and not is_lower(@last, @first)
 }
 
+// This is `covers`, as claims say it. They're written apart so that one checks the other.
 internal spec fn Reservation.includes(self, address: Addr) -> Bool { @overlaps(address, address) }
 
 internal spec fn Reservation.overlaps(self, first: Addr, last: Addr) -> Bool {
@@ -141,19 +144,25 @@ internal spec fn could_be_made(listed: [Reservation]) -> Bool {
   }
 }
 
-internal spec fn Reservations.are(self, listed: [Reservation]) -> Bool {
+// They're the listed ones and no others, in any order.
+internal spec fn Reservations.has_exactly(self, listed: [Reservation]) -> Bool {
   (every one in listed { @all.has(one) }) and every one in @all { listed.has(one) }
 }
 
-internal spec fn Reservations.include(self, address: Addr) -> Bool {
+internal spec fn Reservations.is_reserved(self, address: Addr) -> Bool {
   any one in @all { one.includes(address) }
 }
 
-internal spec fn Reservations.keep(self, address: Addr, reserved_for: ReservedFor) -> Bool {
+internal spec fn Reservations.is_reserved_for(
+  self,
+  address: Addr,
+  reserved_for: ReservedFor,
+) -> Bool {
   any one in @all { one.includes(address) and one.reserved_for == reserved_for }
 }
 
-internal spec fn Reservations.allow(self, address: Addr, number: NetworkNumber) -> Bool {
+// None keeps the address for a network other than this one.
+internal spec fn Reservations.is_open_to(self, address: Addr, number: NetworkNumber) -> Bool {
   every one in @all { not one.bars(address, number) }
 }
 
@@ -178,4 +187,13 @@ internal spec fn Reservations.only_added(self, before: Reservations, added: Rese
     and not before.all.has(added)
     and (every one in before.all { @all.has(one) })
     and every one in @all { one == added or before.all.has(one) }
+}
+
+// They're the ones from before, but for one. Adding that one back would give the ones from before.
+internal spec fn Reservations.only_removed(
+  self,
+  before: Reservations,
+  removed: Reservation,
+) -> Bool {
+  before.only_added(self, removed)
 }

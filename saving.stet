@@ -144,7 +144,7 @@ fn Lan.load_reservations(edit self, listed: [Reservation]) -> Bool {
   claim @has_settings_of(old self)
     and identical(@assigned, old @assigned)
     and identical(@freed, old @freed)
-  claim if result { @reserved.are(listed) }
+  claim if result { @reserved.has_exactly(listed) }
 
   if not listed.all(r => @prefixes.is_ipv4_host(r.first) and @prefixes.is_ipv4_host(r.last)) {
     return false
@@ -189,7 +189,7 @@ spec fn SavedLan.describes(self, lan: Lan) -> Bool {
     and lan.has_entries(@assignments)
     and lan.has_holds(@holds)
     and if @reservations is some(listed) {
-      lan.reserved.are(listed)
+      lan.reserved.has_exactly(listed)
     } else {
       lan.reserved.all.is_empty()
     }
