@@ -11,6 +11,10 @@ import ./reservations { Reservation, Reservations, ReservedFor, are_in_order, co
 pub data Assignment { connection: Connection, ipv4: Addr, ipv6: Addr }
 
 // An assignment, and when it was made. The time is none if it came from a file that didn't have it.
+//
+// This is the shape that a Lan keeps and saves, and callers get an Assignment. It repeats that
+// type's fields because the file has `made_at` beside them. A `format.Flat<Assignment>` would do
+// that too, but std's laws of JSON leave one out, so the file wouldn't be proved to read back.
 internal data Entry { connection: Connection, ipv4: Addr, ipv6: Addr, made_at: Moment? }
 
 fn Entry.assignment(self) -> Assignment {
@@ -173,11 +177,9 @@ pub fn Lan.status(self, address: Addr, now: Moment) -> Status {
 
 // Returns the current assignments, in the order they were made.
 pub fn Lan.assignments(self) -> List<Assignment> {
-  claim @has_assignments(result) and are_apart(result)
+  claim result == @entries().map(entry => without_time(entry))
 
-  // Each entry is under just one IPv4 address.
-  prove every address, entry in @assigned { (address is :v4(_)) == (address == entry.ipv4) }
-
+  // This doesn't call `entries`, since making a second list doubles its time.
   @assigned.filter_map((address, entry) => if address is :v4(_) {
     entry.assignment()
   } else {
@@ -185,11 +187,11 @@ pub fn Lan.assignments(self) -> List<Assignment> {
   })
 }
 
-// The same, with their times. `assignments` doesn't call this, since a second list doubles its
-// time.
+// Returns each connection's entry once, in the order they were made.
 fn Lan.entries(self) -> List<Entry> {
-  claim @has_entries(result) and entries_are_apart(result)
+  claim @has_entries(result) and are_apart(result)
 
+  // Each entry is under just one IPv4 address.
   prove every address, entry in @assigned { (address is :v4(_)) == (address == entry.ipv4) }
 
   @assigned.filter_map((address, entry) => if address is :v4(_) { entry } else { none })
@@ -306,7 +308,7 @@ pub fn Lan.leave(edit self, number: NetworkNumber, now: Moment) -> List<Assignme
 
   claim if succeeds { @only_ended(old self, number, none, now) } else { identical(self, old self) }
   claim if succeeds {
-    are_apart(result) and every assignment: Assignment {
+    result.all_distinct(ended => ended.ipv4) and every assignment: Assignment {
       result.has(assignment)
         == ((old self).assignment_of(assignment.ipv4) == assignment
           and assignment.connection.number == number)
@@ -659,9 +661,13 @@ fn Lan.lowest_free_connection(self, number: NetworkNumber, now: Moment) -> Conne
 
 // The terms that the claims above use.
 
-spec fn Lan.assignment_of(self, address: Addr) -> Assignment? {
-  entry = try @assigned.get(address)
+// This is `Entry.assignment`, as claims say it. They're written apart so that one checks the other.
+spec fn without_time(entry: Entry) -> Assignment {
   Assignment { connection: entry.connection, ipv4: entry.ipv4, ipv6: entry.ipv6 }
+}
+
+spec fn Lan.assignment_of(self, address: Addr) -> Assignment? {
+  without_time(try @assigned.get(address))
 }
 
 // When the connection that has this address was made, if that's known.

@@ -86,12 +86,12 @@ pub Lan is StandIn {
 // Returns false if the LAN couldn't have made all of these.
 fn Lan.load_assignments(edit self, listed: [Entry]) -> Bool {
   proved require @assigned.is_empty() and @freed.is_empty() and @reserved.all.is_empty()
-  claim result == (entries_are_apart(listed) and every entry in listed { fits(@prefixes, entry) })
+  claim result == (are_apart(listed) and every entry in listed { fits(@prefixes, entry) })
   claim @has_settings_of(old self) and @freed.is_empty() and @reserved.all.is_empty()
   claim if result { @has_entries(listed) }
 
   for at, entry in listed {
-    invariant @has_entries(listed[..at]) and entries_are_apart(listed[..at])
+    invariant @has_entries(listed[..at]) and are_apart(listed[..at])
 
     if @assigned.has(entry.ipv4) or @assigned.has(entry.ipv6) { return false }
     if not @prefixes.is_ipv4_host(entry.ipv4) or @prefixes.encode(entry.connection) != entry.ipv6 {
@@ -199,13 +199,6 @@ spec fn SavedLan.names(self, prefixes: Prefixes) -> Bool {
   addr.parse_net(@ipv4_prefix) == prefixes.ipv4 and addr.parse_net(@ipv6_prefix) == prefixes.ipv6
 }
 
-spec fn Lan.has_assignments(self, listed: [Assignment]) -> Bool {
-  (every assignment in listed { @assignment_of(assignment.ipv4) == assignment })
-    and every address, _ in @assigned {
-      @assignment_of(address) is some(assignment) and listed.has(assignment)
-    }
-}
-
 spec fn Lan.has_entries(self, listed: [Entry]) -> Bool {
   (every entry in listed { @assigned.get(entry.ipv4) == entry })
     and every _, entry in @assigned { listed.has(entry) }
@@ -220,7 +213,7 @@ spec fn Lan.has_holds(self, listed: [Hold]) -> Bool {
 // could have made its reservations.
 spec fn SavedLan.is_valid_under(self, prefixes: Prefixes) -> Bool {
   @cool_off_seconds >= 0s
-    and entries_are_apart(@assignments)
+    and are_apart(@assignments)
     and holds_are_apart(@holds)
     and (every entry in @assignments { fits(prefixes, entry) })
     and (if @reservations is some(listed) {
@@ -237,15 +230,7 @@ spec fn SavedLan.is_valid_under(self, prefixes: Prefixes) -> Bool {
     }
 }
 
-spec fn are_apart(listed: [Assignment]) -> Bool {
-  every i in 0..listed.size {
-    every j in 0..i {
-      listed[i].ipv4 != listed[j].ipv4 and listed[i].ipv6 != listed[j].ipv6
-    }
-  }
-}
-
-spec fn entries_are_apart(listed: [Entry]) -> Bool {
+spec fn are_apart(listed: [Entry]) -> Bool {
   every i in 0..listed.size {
     every j in 0..i {
       listed[i].ipv4 != listed[j].ipv4 and listed[i].ipv6 != listed[j].ipv6
