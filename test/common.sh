@@ -10,6 +10,6 @@ trap 'rm -rf "$work"' EXIT
 # prove the package's claims, which takes over a minute and changes nothing that the package does.
 copy_package() {
   mkdir "$1"
-  cp "$package"/*.stet "$1"
+  cp -R "$package"/*.stet "$package/lan" "$1"
   grep -vx 'must not panic' "$package/peering.stet" > "$1/peering.stet"
 }

@@ -8,11 +8,11 @@ set -e
 allowed='pub type Lan {
 pub fn new(prefixes: Prefixes, cool_off: Duration) -> Lan fails NegativeCoolOff {
 Lan { prefixes, cool_off, assigned: Map(), freed: Map(), reserved: Reservations() }
-pub type Lan = lan.Lan
 pub Lan is Json {
 fn get_from<I: Reader of json.In>(edit input: I, _: Levels) -> Lan? {
 pub Lan is StandIn {
-fn from_stand_in(take saved: SavedLan) -> Lan? {'
+fn from_stand_in(take saved: SavedLan) -> Lan? {
+pub type Lan = lan.Lan'
 
 # The package's users can't reach proved.stet or the demo. `--code` leaves out claims and proofs.
 modules=$(find . -name '*.stet' | grep -vE '^\./(proved\.stet$|demo/|out/|tmp/)' | LC_ALL=C sort)
