@@ -1,5 +1,8 @@
 // The record of who has which address on one LAN, and which addresses are held back or reserved.
 
+part lan/assigning
+part lan/leaving
+part lan/moving
 part lan/refusals
 part lan/saving
 part lan/searching
@@ -192,176 +195,6 @@ pub fn Lan.end_of(self, hold: Hold) -> Moment {
   hold.freed_at + @cool_off
 }
 
-// Gives a member a new connection, with its lowest free index. The IPv4 address is the lowest free
-// one that's reserved for it, or else the lowest that's in no reservation. Each call adds another.
-pub fn Lan.assign(edit self, number: NetworkNumber, now: Moment) -> Assignment fails Refusal {
-  claim succeeds == (old self).has_room_for(number, now)
-  claim if succeeds {
-    result.connection.number == number and @only_added(old self, result, now)
-  } else {
-    identical(self, old self)
-  }
-
-  claim if succeeds {
-    (old self).is_first_choice(result.ipv4, number, now)
-      and (old self).has_no_index_below(result.connection, now)
-  } else if (old self).has_free_ipv4(number, now) {
-    fails :no_index_left(named) and named == number
-  } else {
-    fails :no_ipv4_left
-  }
-
-  claim if succeeds { not @reserved.is_reserved_for(result.ipv4, :no_network) }
-
-  ipv4 = @lowest_free_ipv4(number, now) else fail :no_ipv4_left
-  connection = @lowest_free_connection(number, now) else fail :no_index_left(number)
-
-  // Those two are the room that the first claim asks for.
-  prove @has_free_ipv4(number, now) and @has_free_index(number, now)
-  @assign_exactly(connection, ipv4, now)
-}
-
-// Makes a connection with the index and the IPv4 address that the caller chooses, such as one that
-// the member already has. The address may be reserved for no network, but not for another.
-pub fn Lan.assign_exactly(edit self, connection: Connection, ipv4: Addr, now: Moment) -> Assignment
-    fails Refusal {
-  claim succeeds
-    == (@prefixes.is_ipv4_host(ipv4)
-      and @reserved.is_open_to(ipv4, connection.number)
-      and (old self).is_free(ipv4, now)
-      and (old self).is_free(@prefixes.encode(connection), now))
-  claim if succeeds {
-    result.connection == connection and result.ipv4 == ipv4 and @only_added(old self, result, now)
-  } else {
-    identical(self, old self)
-  }
-
-  claim if not @reserved.is_open_to(ipv4, connection.number) {
-    fails :reserved(named, other)
-      and named == ipv4
-      and @reserved.is_reserved_for(ipv4, :network(other))
-  }
-
-  if not @prefixes.is_ipv4_host(ipv4) { fail :unassignable(ipv4) }
-  if @reserved.barring(ipv4, connection.number) is some(other) { fail :reserved(ipv4, other) }
-  ipv6 = @prefixes.encode(connection)
-  if (@obstacle(ipv4, now) else @obstacle(ipv6, now)) is some(refusal) { fail refusal }
-
-  _ = @freed.swap_remove(ipv4)
-  _ = @freed.swap_remove(ipv6)
-  entry = Entry { connection, ipv4, ipv6, made_at: now }
-  @assigned[ipv4] = entry
-  @assigned[ipv6] = entry
-  entry.assignment()
-}
-
-// Ends all of a member's connections, starts the cool-off of their addresses, and returns them.
-// If any of them was made after `now`, it ends none.
-pub fn Lan.leave(edit self, number: NetworkNumber, now: Moment) -> List<Assignment> fails Refusal {
-  claim succeeds == ((old self).is_member(number) and (old self).were_made_by(number, none, now))
-  claim if fails and (old self).is_member(number) {
-    fails :too_early(named, made_at) and (old self).is_newest(number, named, made_at)
-  }
-
-  claim if succeeds { @only_ended(old self, number, none, now) } else { identical(self, old self) }
-  claim if succeeds {
-    result.all_distinct(ended => ended.ipv4) and every assignment: Assignment {
-      result.has(assignment)
-        == ((old self).assignment_of(assignment.ipv4) == assignment
-          and assignment.connection.number == number)
-    }
-  }
-
-  if not @is_member(number) { fail :not_a_member(number) }
-  ending = @entries().filter(entry => entry.connection.number == number)
-  prove every entry in ending {
-    @is_owned_by(entry.ipv6, number, none)
-      and @made_at(@prefixes.encode(entry.connection)) == entry.made_at
-  }
-
-  prove every _, entry in @assigned {
-    if entry.connection.number == number { ending.has(entry) }
-  }
-
-  if too_early(ending, now) is some(refusal) { fail refusal }
-  @end_connections(number, none, now)
-  ending.map(entry => entry.assignment())
-}
-
-// Ends one connection, starts the cool-off of its addresses, and returns them. It's refused if the
-// connection was made after `now`.
-pub fn Lan.disconnect(edit self, connection: Connection, now: Moment) -> Assignment fails Refusal {
-  claim succeeds
-    == ((old self).owner(@prefixes.encode(connection)) is not none
-      and (old self).were_made_by(connection.number, connection.index, now))
-  claim if fails and (old self).made_at(@prefixes.encode(connection)) is some(made_at) {
-    fails :too_early(named, time) and named == connection and time == made_at
-  }
-
-  claim if succeeds {
-    (old self).assignment_of(@prefixes.encode(connection)) == result
-      and @only_ended(old self, connection.number, connection.index, now)
-  } else {
-    identical(self, old self)
-  }
-
-  ending = @assigned.get(@prefixes.encode(connection)) else fail :not_connected(connection)
-
-  // No other connection has that IPv6 address.
-  proof decode_undoes_encode(@prefixes, connection)
-  proof decode_undoes_encode(@prefixes, ending.connection)
-  prove @is_owned_by(ending.ipv6, connection.number, connection.index)
-    and @made_at(ending.ipv6) == ending.made_at
-  if too_early([ending], now) is some(refusal) { fail refusal }
-  @end_connections(connection.number, connection.index, now)
-  ending.assignment()
-}
-
-// Ends a connection, and gives its router a new one with another network's lowest free index. The
-// IPv4 address stays with the router, and the old IPv6 address starts its cool-off.
-pub fn Lan.move(edit self, connection: Connection, number: NetworkNumber, now: Moment) -> Assignment
-    fails Refusal {
-  spec before = old self
-  claim match before.assigned.get(@prefixes.encode(connection)) {
-    none => fails :not_connected(named) and named == connection
-    some(entry) => if number == connection.number {
-      fails :same_number(named) and named == connection
-    } else if entry.made_at is some(made_at) and now < made_at {
-      fails :too_early(named, time) and named == connection and time == made_at
-    } else if not before.has_free_index(number, now) {
-      fails :no_index_left(named) and named == number
-    } else if not @reserved.is_open_to(entry.ipv4, number) {
-      fails :reserved(named, other) and named == entry.ipv4 and other == connection.number
-    } else {
-      succeeds and result.connection.number == number and result.ipv4 == entry.ipv4
-    }
-  }
-
-  claim if succeeds {
-    @only_moved(before, connection, result, now)
-      and before.has_no_index_below(result.connection, now)
-  } else {
-    identical(self, before)
-  }
-
-  ending = @assigned.get(@prefixes.encode(connection)) else fail :not_connected(connection)
-
-  // No other connection has that IPv6 address, so only the old network's reservation can bar a
-  // move.
-  proof decode_undoes_encode(@prefixes, connection)
-  proof decode_undoes_encode(@prefixes, ending.connection)
-  prove ending.connection == connection and @reserved.is_open_to(ending.ipv4, connection.number)
-  if number == connection.number { fail :same_number(connection) }
-  if too_early([ending], now) is some(refusal) { fail refusal }
-  successor = @lowest_free_connection(number, now) else fail :no_index_left(number)
-  if @reserved.barring(ending.ipv4, number) is some(other) { fail :reserved(ending.ipv4, other) }
-
-  // The IPv4 address is taken out too, so that the new connection is listed last.
-  @assigned.retain((_, entry) => entry.connection != connection)
-  @freed[ending.ipv6] = Hold { address: ending.ipv6, connection, freed_at: now }
-  @assign_exactly(successor, ending.ipv4, now)
-}
-
 // Ends the hold on one address, for an urgent reconnection, and returns the hold. The connection's
 // other address stays held until it's released too.
 pub restricted fn Lan.release_early(edit self, address: Addr, now: Moment) -> Hold fails Refusal {
@@ -452,65 +285,6 @@ fn Lan.lowest_barred_by(self, reservation: Reservation) -> Addr? {
   lowest
 }
 
-// Returns a refusal if any of these was made after `now`. It names the one that was made last, and
-// the lowest index on a tie.
-fn too_early(ending: [Entry], now: Moment) -> Refusal? {
-  claim (result is none) == every entry in ending {
-    if entry.made_at is some(time) { time <= now }
-  }
-
-  claim if result is some(refusal) {
-    refusal is :too_early(named, latest)
-      and (any entry in ending { entry.connection == named and entry.made_at == latest })
-      and every entry in ending {
-        if entry.made_at is some(time) {
-          time < latest or (time == latest and entry.connection.index >= named.index)
-        }
-      }
-  }
-
-  dated = ending.filter_map(entry => (entry.connection, try entry.made_at))
-  (newest, made_at) = try dated.max_by(((connection, time)) => (time, -connection.index))
-  if now < made_at { :too_early(newest, made_at) } else { none }
-}
-
-// Ends the member's connection with this index, or with no index, all of its connections. Their
-// addresses are held from `now`.
-fn Lan.end_connections(edit self, number: NetworkNumber, index: Index?, now: Moment) {
-  claim @only_ended(old self, number, index, now)
-
-  for address, entry in @assigned {
-    invariant every other: Addr {
-      if not _rest.has(other)
-          and @assigned.get(other) is some(done)
-          and is_selected(done.connection, number, index) {
-        @freed.get(other) == Hold { address: other, connection: done.connection, freed_at: now }
-      } else {
-        @freed.get(other) == (old @freed).get(other)
-      }
-    }
-
-    if is_selected(entry.connection, number, index) {
-      @freed[address] = Hold { address, connection: entry.connection, freed_at: now }
-    }
-  }
-
-  @assigned.retain((_, entry) => not is_selected(entry.connection, number, index))
-}
-
-fn is_selected(connection: Connection, number: NetworkNumber, index: Index?) -> Bool {
-  connection.number == number and (index is none or index == connection.index)
-}
-
-// Returns the reason that an address can't be given out, if there's one.
-fn Lan.obstacle(self, address: Addr, now: Moment) -> Refusal? {
-  claim (result is none) == @is_free(address, now)
-
-  if @assigned.has(address) { return :in_use(address) }
-  hold = try @hold_on(address, now)
-  :held(address, @end_of(hold))
-}
-
 // This subtracts the times, because that's always exact, and `end_of` stops at the last Moment.
 fn Lan.hold_on(self, address: Addr, now: Moment) -> Hold? {
   hold = try @freed.get(address)
@@ -552,10 +326,6 @@ spec fn is_for_members(prefixes: Prefixes, address: Addr) -> Bool {
     or any connection: Connection { prefixes.encode(connection) == address }
 }
 
-spec fn Lan.has_room_for(self, number: NetworkNumber, now: Moment) -> Bool {
-  @has_free_ipv4(number, now) and @has_free_index(number, now)
-}
-
 spec fn Lan.has_nobody_barred_by(self, reservation: Reservation) -> Bool {
   every address, entry in @assigned { not reservation.bars(address, entry.connection.number) }
 }
@@ -591,86 +361,10 @@ spec fn Lan.agrees_on(self, other: Lan, address: Addr) -> Bool {
     and @freed.get(address) == other.freed.get(address)
 }
 
-// Both addresses were free and belong to the connection from now on, and nothing else has changed.
-spec fn Lan.only_added(self, before: Lan, added: Assignment, now: Moment) -> Bool {
-  entry = Entry { connection: added.connection, ipv4: added.ipv4, ipv6: added.ipv6, made_at: now }
-  @has_settings_of(before) and fits(@prefixes, entry) and every address: Addr {
-    if address == added.ipv4 or address == added.ipv6 {
-      before.is_free(address, now) and @assigned.get(address) == entry
-    } else {
-      @agrees_on(before, address)
-    }
-  }
-}
-
 spec fn Lan.is_owned_by(self, address: Addr, number: NetworkNumber, index: Index?) -> Bool {
   @owner(address) is some(owner)
     and owner.number == number
     and (index is none or index == owner.index)
-}
-
-// None of those connections is known to have been made after `now`.
-spec fn Lan.were_made_by(self, number: NetworkNumber, index: Index?, now: Moment) -> Bool {
-  every address: Addr {
-    if @is_owned_by(address, number, index) and @made_at(address) is some(made_at) {
-      made_at <= now
-    }
-  }
-}
-
-// It's the member's connection with the latest time, and the lowest index on a tie.
-spec fn Lan.is_newest(self, number: NetworkNumber, named: Connection, made_at: Moment) -> Bool {
-  named.number == number
-    and @made_at(@prefixes.encode(named)) == made_at
-    and every _, other in @assigned {
-      if other.connection.number == number and other.made_at is some(time) {
-        time < made_at or (time == made_at and other.connection.index >= named.index)
-      }
-    }
-}
-
-// The addresses of those connections are held from now on, and nothing else has changed.
-spec fn Lan.only_ended(
-  self,
-  before: Lan,
-  number: NetworkNumber,
-  index: Index?,
-  now: Moment,
-) -> Bool {
-  @has_settings_of(before) and every address: Addr {
-    if before.is_owned_by(address, number, index) {
-      @owner(address) is none
-        and @freed_at(address) == now
-        and @freed.get(address)?.connection == before.owner(address)
-    } else {
-      @agrees_on(before, address)
-    }
-  }
-}
-
-// The new connection has the old one's IPv4 address and an IPv6 address that was free. The old IPv6
-// address is held from now on, and nothing else has changed.
-spec fn Lan.only_moved(
-  self,
-  before: Lan,
-  ended: Connection,
-  made: Assignment,
-  now: Moment,
-) -> Bool {
-  entry = Entry { connection: made.connection, ipv4: made.ipv4, ipv6: made.ipv6, made_at: now }
-  @has_settings_of(before) and fits(@prefixes, entry) and every address: Addr {
-    if address == made.ipv4 {
-      before.owner(address) == ended and @assigned.get(address) == entry
-    } else if address == made.ipv6 {
-      before.is_free(address, now) and @assigned.get(address) == entry
-    } else if address == @prefixes.encode(ended) {
-      before.owner(address) == ended
-        and @owner(address) is none
-        and @freed.get(address) == Hold { address, connection: ended, freed_at: now }
-    } else {
-      before.owner(address) != ended and @agrees_on(before, address)
-    }
-  }
 }
 
 // The address is free at any time, and nothing else has changed.
