@@ -199,11 +199,6 @@ spec fn SavedLan.names(self, prefixes: Prefixes) -> Bool {
   addr.parse_net(@ipv4_prefix) == prefixes.ipv4 and addr.parse_net(@ipv6_prefix) == prefixes.ipv6
 }
 
-spec fn Lan.has_entries(self, listed: [Entry]) -> Bool {
-  (every entry in listed { @assigned.get(entry.ipv4) == entry })
-    and every _, entry in @assigned { listed.has(entry) }
-}
-
 spec fn Lan.has_holds(self, listed: [Hold]) -> Bool {
   (every hold in listed { @freed.get(hold.address) == hold })
     and every _, hold in @freed { listed.has(hold) }
@@ -228,18 +223,4 @@ spec fn SavedLan.is_valid_under(self, prefixes: Prefixes) -> Bool {
         hold.address != other.ipv4 and hold.address != other.ipv6
       }
     }
-}
-
-spec fn are_apart(listed: [Entry]) -> Bool {
-  every i in 0..listed.size {
-    every j in 0..i {
-      listed[i].ipv4 != listed[j].ipv4 and listed[i].ipv6 != listed[j].ipv6
-    }
-  }
-}
-
-spec fn holds_are_apart(listed: [Hold]) -> Bool {
-  every i in 0..listed.size {
-    every j in 0..i { listed[i].address != listed[j].address }
-  }
 }
