@@ -1,7 +1,5 @@
-// The record of who has which address on one LAN, and which addresses are held back or reserved.
-//
-// This file has the types, and the rules that every Lan keeps. Each job is a part in lan/, which
-// ends with the terms that its claims use.
+// A Lan, the records in it, and the rules that it always keeps. Each of its jobs is a part in lan/,
+// which ends with the terms that its claims use.
 
 part lan/assigning
 part lan/holding
@@ -32,9 +30,11 @@ fn Entry.assignment(self) -> Assignment {
   Assignment { connection: @connection, ipv4: @ipv4, ipv6: @ipv6 }
 }
 
-// An address that a connection has given up.
+// An address that a connection has given up. `Lan.end_of` says when it's free again.
 pub data Hold { address: Addr, connection: Connection, freed_at: Moment }
 
+// Who has which address on one LAN, and which addresses are held or reserved. Save it with
+// `json.encode`, and load it with `json.decode_strict`.
 pub type Lan {
   pub readonly prefixes: Prefixes,
   pub readonly cool_off: Duration,
@@ -72,8 +72,10 @@ pub type Lan {
   claim every pub method except [assign, assign_exactly, move] { @adds_no_connection_to(old self) }
   claim every pub method except [reserve, lift_reservation] { identical(@reserved, old @reserved) }
 
-// The cool-off can't be changed later, since shortening it would release addresses without the
-// marked call.
+// Makes an empty LAN, which holds each address that's given up for `cool_off`. That may be zero,
+// but not negative. No call changes the prefixes or the cool-off later, since a shorter cool-off
+// would get round a ban on `release_early`. An operator can edit them in the saved file, as
+// README.md says.
 pub fn Lan.new(prefixes: Prefixes, cool_off: Duration) -> Lan fails NegativeCoolOff {
   claim fails == (cool_off < 0s)
   claim if succeeds {
@@ -90,10 +92,12 @@ pub fn Lan.new(prefixes: Prefixes, cool_off: Duration) -> Lan fails NegativeCool
 
 // The terms that Lan's own claims use.
 
+// The entry's addresses are ones that these prefixes allow its connection.
 spec fn fits(prefixes: Prefixes, entry: Entry) -> Bool {
   prefixes.is_ipv4_host(entry.ipv4) and entry.ipv6 == prefixes.encode(entry.connection)
 }
 
+// These prefixes allow the held address to the connection that gave it up.
 spec fn was_assignable(prefixes: Prefixes, hold: Hold) -> Bool {
   prefixes.is_ipv4_host(hold.address) or hold.address == prefixes.encode(hold.connection)
 }
@@ -137,6 +141,7 @@ pub spec fn Lan.made_at(self, address: Addr) -> Moment? { (try @assigned.get(add
 // When an address was given up, unless it has been assigned or released since.
 pub spec fn Lan.freed_at(self, address: Addr) -> Moment? { @freed.get(address)?.freed_at }
 
+// The address is neither assigned nor held. It may still be reserved, or not be for members at all.
 pub spec fn Lan.is_free(self, address: Addr, now: Moment) -> Bool {
   @owner(address) is none
     and if @freed_at(address) is some(freed_at) {
@@ -151,6 +156,8 @@ spec fn Lan.agrees_on(self, other: Lan, address: Addr) -> Bool {
     and @freed.get(address) == other.freed.get(address)
 }
 
+// The member's connection with this index has the address, or with no index, any of its
+// connections.
 spec fn Lan.is_owned_by(self, address: Addr, number: NetworkNumber, index: Index?) -> Bool {
   @owner(address) is some(owner)
     and owner.number == number

@@ -11,12 +11,14 @@ const longest_ipv6 = 128 - interface_id.bits
 // A longer prefix has nothing between its first address and its broadcast address.
 const longest_ipv4 = 30
 
+// A LAN's IPv4 and IPv6 prefixes, which `Prefixes.parse` reads from text.
 pub type Prefixes { pub readonly ipv4: Net, pub readonly ipv6: Net }
   claim @ipv4.first is :v4(_) and @ipv4.prefix_length <= longest_ipv4
   claim @ipv6.first is :v6(_, _) and @ipv6.prefix_length <= longest_ipv6
   claim addr.is_network_start(@ipv4.first, @ipv4.prefix_length)
   claim addr.is_network_start(@ipv6.first, @ipv6.prefix_length)
 
+// Why `Prefixes.parse` refused a prefix.
 pub type BadPrefix = not_ipv4(Text) | not_ipv6(Text) | ipv4_too_long(Net) | ipv6_too_long(Net)
 
 BadPrefix is Shown {

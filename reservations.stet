@@ -5,6 +5,9 @@ import addr { Addr }
 import ./interface_id { NetworkNumber }
 import ./prefixes { is_lower }
 
+// Who may have the addresses in a reservation. With `:network(number)`, only that network may. With
+// `:no_network`, any network may, but only when an operator gives it one by `Lan.assign_exactly`.
+//
 // This isn't an optional, since a saved reservation that had lost its network would then load as
 // one for no network.
 pub type ReservedFor = network(NetworkNumber) | no_network

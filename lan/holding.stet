@@ -40,7 +40,8 @@ pub restricted fn Lan.release_early(edit self, address: Addr, now: Moment) -> Ho
   hold
 }
 
-// This subtracts the times, because that's always exact, and `end_of` stops at the last Moment.
+// Returns the hold on an address, unless it has ended. This subtracts the times, because that's
+// always exact, and `end_of` stops at the last Moment.
 fn Lan.hold_on(self, address: Addr, now: Moment) -> Hold? {
   hold = try @freed.get(address)
   if now - hold.freed_at < @cool_off { hold } else { none }

@@ -114,9 +114,9 @@ fn is_selected(connection: Connection, number: NetworkNumber, index: Index?) -> 
   connection.number == number and (index is none or index == connection.index)
 }
 
-// The terms that these claims use.
+// The terms that these claims use. Those that other parts use too are in lan.stet.
 
-// None of those connections is known to have been made after `now`.
+// None of the connections that `is_owned_by` picks is known to have been made after `now`.
 spec fn Lan.were_made_by(self, number: NetworkNumber, index: Index?, now: Moment) -> Bool {
   every address: Addr {
     if @is_owned_by(address, number, index) and @made_at(address) is some(made_at) {
@@ -136,7 +136,7 @@ spec fn Lan.is_newest(self, number: NetworkNumber, named: Connection, made_at: M
     }
 }
 
-// The addresses of those connections are held from now on, and nothing else has changed.
+// The addresses that `is_owned_by` picked are held from now on, and nothing else has changed.
 spec fn Lan.only_ended(
   self,
   before: Lan,

@@ -12,10 +12,13 @@ pub fn Lan.is_member(self, number: NetworkNumber) -> Bool {
   @assigned.any((_, entry) => entry.connection.number == number)
 }
 
-// A `reserved` address is neither assigned nor held. An `unassignable` one is outside the prefixes,
-// is a prefix's first or the broadcast address, or spells no connection.
+// What an address is being used for. A `reserved` address is neither assigned nor held. An
+// `unassignable` one is outside the prefixes, is a prefix's first or the broadcast address, or
+// spells no connection.
 pub type Status = free | assigned(Assignment) | held(Hold) | reserved(Reservation) | unassignable
 
+// Says whether an IPv4 or IPv6 address is assigned, held, reserved, free or unassignable at `now`.
+// If it's in a reservation but is assigned or held, `reservation_of` finds the reservation.
 pub fn Lan.status(self, address: Addr, now: Moment) -> Status {
   claim match result {
     :assigned(assignment) => @assignment_of(address) == assignment
@@ -72,11 +75,13 @@ spec fn is_for_members(prefixes: Prefixes, address: Addr) -> Bool {
     or any connection: Connection { prefixes.encode(connection) == address }
 }
 
+// The Lan has the listed entries and no others.
 spec fn Lan.has_entries(self, listed: [Entry]) -> Bool {
   (every entry in listed { @assigned.get(entry.ipv4) == entry })
     and every _, entry in @assigned { listed.has(entry) }
 }
 
+// No two of them share an address.
 spec fn are_apart(listed: [Entry]) -> Bool {
   every i in 0..listed.size {
     every j in 0..i {

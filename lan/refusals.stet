@@ -41,6 +41,7 @@ Refusal is Shown {
   }
 }
 
+// Why `Lan.new` made no LAN.
 pub data NegativeCoolOff {}
 
 NegativeCoolOff is Shown {

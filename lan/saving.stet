@@ -182,6 +182,8 @@ proof fn a_file_describes_one_lan(saved: SavedLan, a: Lan, b: Lan) {
   same_members_sorted(a.reserved.all, b.reserved.all, (x, y) => is_lower(x.first, y.first))
 }
 
+// The terms that these claims use.
+
 // The Lan has the file's settings, assignments, holds and reservations, and no others.
 spec fn SavedLan.describes(self, lan: Lan) -> Bool {
   @names(lan.prefixes)
