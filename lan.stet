@@ -64,12 +64,22 @@ pub type Lan {
   // These bind a method that's added later too. The exceptions have claims of their own, and one
   // that's added to them belongs in proved.stet's `Call`, which proves the rules for it.
   claim every pub method { @has_settings_of(old self) }
-  claim every pub method except [leave, disconnect, move] { @keeps_connections_of(old self) }
-  claim every pub method except [assign, assign_exactly, move, release_early] {
-    @keeps_holds_of(old self)
+
+  // It ends no connection, and changes none.
+  claim every pub method except [leave, disconnect, move] {
+    every address, entry in (old @assigned) { @assigned.get(address) == entry }
   }
 
-  claim every pub method except [assign, assign_exactly, move] { @adds_no_connection_to(old self) }
+  // It makes no connection.
+  claim every pub method except [assign, assign_exactly, move] {
+    every address, entry in @assigned { (old @assigned).get(address) == entry }
+  }
+
+  // It drops no hold, and changes none.
+  claim every pub method except [assign, assign_exactly, move, release_early] {
+    every address, hold in (old @freed) { @freed.get(address) == hold }
+  }
+
   claim every pub method except [reserve, lift_reservation] { identical(@reserved, old @reserved) }
 
 // Makes an empty LAN, which holds each address that's given up for `cool_off`. That may be zero,
@@ -108,20 +118,6 @@ spec fn is_inside(prefixes: Prefixes, reservation: Reservation) -> Bool {
 
 spec fn Lan.has_settings_of(self, other: Lan) -> Bool {
   @prefixes == other.prefixes and @cool_off == other.cool_off
-}
-
-// Every connection from before is still here, with the same addresses and time.
-spec fn Lan.keeps_connections_of(self, before: Lan) -> Bool {
-  every address, entry in before.assigned { @assigned.get(address) == entry }
-}
-
-// Every connection that's here was there before, with the same addresses and time.
-spec fn Lan.adds_no_connection_to(self, before: Lan) -> Bool {
-  every address, entry in @assigned { before.assigned.get(address) == entry }
-}
-
-spec fn Lan.keeps_holds_of(self, before: Lan) -> Bool {
-  every address, hold in before.freed { @freed.get(address) == hold }
 }
 
 // The terms that the claims of several parts use.

@@ -41,8 +41,24 @@ pub fn Lan.move(edit self, connection: Connection, number: NetworkNumber, now: M
   successor = @lowest_free_connection(number, now) else fail :no_index_left(number)
   if @reserved.barring(ending.ipv4, number) is some(other) { fail :reserved(ending.ipv4, other) }
 
+  // The connection has just its two addresses. This step and the next keep the proof well inside
+  // its limit, which matters because each user's `stet add` proves it again.
+  prove every address, entry in @assigned {
+    (entry.connection == connection) == (address == ending.ipv4 or address == ending.ipv6)
+  }
+
   // The IPv4 address is taken out too, so that the new connection is listed last.
   @assigned.retain((_, entry) => entry.connection != connection)
+
+  // So only those two are gone.
+  prove every address: Addr {
+    if address == ending.ipv4 or address == ending.ipv6 {
+      not @assigned.has(address)
+    } else {
+      @assigned.get(address) == before.assigned.get(address)
+    }
+  }
+
   @freed[ending.ipv6] = Hold { address: ending.ipv6, connection, freed_at: now }
   @assign_exactly(successor, ending.ipv4, now)
 }
