@@ -105,11 +105,8 @@ expect_ban_by_any_name() {
 # Makes package.stet from the file BASE, and the limits that are on standard input.
 limit() { { cat "$1"; echo; cat; } > package.stet; }
 
-# Prints README.md's first or second ($1) sample of limits.
-readme_ban() {
-  awk -v wanted="$1" '/^```/ { inside = 0 } /^limits/ && !inside { inside = ++seen }
-    inside == wanted' "$package/README.md"
-}
+# Prints README.md's first or second ($1) sample of the ban.
+readme_ban() { readme_sample 'Banning early release' "$1"; }
 
 mkdir -p src/admin scripts library
 cp "$package/package.stet" .

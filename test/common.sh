@@ -13,3 +13,12 @@ copy_package() {
   cp -R "$package"/*.stet "$package/lan" "$1"
   grep -vx 'must not panic' "$package/peering.stet" > "$1/peering.stet"
 }
+
+# readme_sample HEADING NUMBER
+# Prints one of the code blocks in a section of README.md, counting from 1.
+readme_sample() {
+  awk -v heading="## $1" -v wanted="$2" '
+    /^## / { section = $0 }
+    /^```/ { inside = !inside; if (inside && section == heading) seen++; next }
+    inside && section == heading && seen == wanted' "$package/README.md"
+}

@@ -323,6 +323,13 @@ test "a file that has lost any field but made_at is refused" {
   expect_refused(file.json())
 }
 
+test "a file that has a null for any field is refused" {
+  var file = full_file()
+  fields = fields_of(file, [])
+  expect file.put_at(fields[each(0..fields.size)].map(step => step[..]), :null)
+  expect_refused(file.json())
+}
+
 test "a file is refused if a reservation lacks a part, or has a null for it" {
   part = each(
     `"first":"192.0.2.1"`,
